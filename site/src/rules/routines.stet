@@ -1,0 +1,94 @@
+// Stretches of a morning that the player has saved, and where each one is on the timeline.
+import ./clock
+import ./deeds { Step }
+import ./morning { Morning }
+import ./places { Place }
+
+// Each step takes a minute, so step i belongs to the minute `start + i`.
+pub data Routine { key id: Int, name: Text, steps: List<Step>, start: Int, is_placed: Bool = true }
+  where 1 <= steps.size and clock.waking <= start <= clock.landing - steps.size
+
+// The minute at which it's over.
+pub fn Routine.end(self) -> Int { @start + @steps.size }
+
+// How long it takes to get from a place to one where the first step can be taken.
+pub fn Routine.minutes_from(self, place: Place) -> Int {
+  first = @steps[0]
+  minutes = place.minutes_to(first.place)
+  if first.deed == :walk { max(0, minutes - 1) } else { minutes }
+}
+
+// The start that's nearest to `wanted` and still fits in the morning.
+pub fn Routine.starting_near(take self, wanted: Int) -> Routine {
+  Routine { ..self, start: wanted.clamp(clock.waking, clock.landing - @steps.size) }
+}
+
+// The steps that began from the minute `first` to the minute `last`.
+pub fn stretch(lived: Morning, first: Int, last: Int) -> List<Step> {
+  require clock.waking <= first <= last < lived.now().minute
+  claim result.size == last - first + 1
+  claim every i in 0..result.size { result[i] == lived.turns[first - clock.waking + i].step }
+
+  lived.turns[first - clock.waking..last + 1 - clock.waking].map(turn => turn.step)
+}
+
+pub data Playbook { routines: List<Routine> = [], next_id: Int = 1 }
+
+// Saves a stretch of the morning, and places it at the minutes when it worked.
+pub fn Playbook.save(edit self, name: Str, lived: Morning, first: Int, last: Int) {
+  require clock.waking <= first <= last < lived.now().minute
+  claim @routines.size == old @routines.size + 1
+    and @routines[..old @routines.size] == old @routines
+  claim @routines.last() is some(saved)
+    and saved.is_placed
+    and saved.start == first
+    and saved.steps == stretch(lived, first, last)
+
+  @routines.push(Routine { id: @next_id, name, steps: stretch(lived, first, last), start: first })
+  @next_id += 1
+}
+
+pub fn Playbook.move(edit self, id: Int, start: Int) {
+  for edit routine in @routines {
+    if routine.id == id { routine = routine.starting_near(start) }
+  }
+}
+
+pub fn Playbook.set_placed(edit self, id: Int, is_placed: Bool) {
+  for edit routine in @routines {
+    if routine.id == id { routine = Routine { ..routine, is_placed } }
+  }
+}
+
+pub fn Playbook.forget(edit self, id: Int) { @routines.retain(routine => routine.id != id) }
+
+// Puts back a routine that was forgotten, in its old row.
+pub fn Playbook.restore(edit self, routine: Routine) {
+  if @routines.any(other => other.id == routine.id) { return }
+  @routines.push(routine)
+  @routines.sort_by(other => other.id)
+  @next_id = max(@next_id, routine.id + 1)
+}
+
+// The routines that are on the timeline, in the order that they'll start.
+pub fn Playbook.plan(self) -> List<Routine> {
+  @routines.filter(routine => routine.is_placed).sorted_by(routine => routine.start)
+}
+
+// What the timeline alone shows about the way into a routine. Clashes with the residents only come
+// out when the morning is run.
+pub type Approach = walk(minutes: Int) | too_far(minutes: Int) | overlaps(other: Text)
+
+pub fn Playbook.approach(self, routine: Routine) -> Approach {
+  plan = @plan()
+  position = plan.find_where(other => other.id == routine.id) else return :walk(0)
+  var place = Place.home, free_at = clock.waking
+  if plan[..position].max_by(other => other.end()) is some(previous) {
+    if previous.end() > routine.start { return :overlaps(previous.name) }
+    place = previous.steps[previous.steps.size - 1].place
+    free_at = previous.end()
+  }
+
+  minutes = routine.minutes_from(place)
+  if free_at + minutes > routine.start { :too_far(minutes) } else { :walk(minutes) }
+}
