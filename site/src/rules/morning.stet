@@ -44,6 +44,12 @@ pub fn Morning.new() -> Morning { Morning { turns: [] } }
 
 pub fn Morning.now(self) -> World { world_after(@turns, @turns.size) }
 
+pub fn Morning.at(self, minute: Int) -> World {
+  require clock.waking <= minute <= @now().minute
+
+  world_after(@turns, minute - clock.waking)
+}
+
 pub fn Morning.a_minute_ago(self) -> World { world_after(@turns, max(0, @turns.size - 1)) }
 
 pub fn Morning.steps(self) -> List<Step> { @turns.map(turn => turn.step) }
