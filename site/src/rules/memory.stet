@@ -1,0 +1,72 @@
+// What outlasts 8:40: the player's knowledge, and their routines.
+import json { Json }
+import ./clues { Clue, Question }
+import ./deeds { Deed, Step }
+import ./morning { Morning, Turn }
+import ./places { Place }
+import ./routines { Playbook }
+import ./scenes { Scene }
+import ./world { World }
+
+// When and where a scene that holds a clue was last seen or heard.
+pub data Sighting { key scene: Scene, minute: Int, place: Place }
+
+pub data Knowledge {
+  clues: List<Clue> = [],
+  sightings: List<Sighting> = [],
+  tuesdays_lived: Int = 0,
+  // The latest morning that ended butter side up, or nothing if none has.
+  winning_steps: List<Step> = [],
+}
+
+pub data Memory { knowledge: Knowledge = Knowledge {}, playbook: Playbook = Playbook {} }
+Memory is Json
+
+pub fn witnessed(turn: Turn) -> List<Scene> {
+  turn.scenes.filter(scene => scene.place(turn.world) == turn.world.you)
+}
+
+pub fn clues_in(turn: Turn) -> List<Clue> {
+  var found = List<Clue>()
+  if turn.step.deed.lesson is some(clue) { found.push(clue) }
+  found + witnessed(turn).filter_map(scene => scene.clue)
+}
+
+// Takes in the morning's latest minute, and returns the clues that are new.
+pub fn Knowledge.observe(edit self, lived: Morning) -> List<Clue> {
+  claim @clues == old @clues + result
+
+  turn = lived.turns.last() else return []
+  var news = List<Clue>()
+  for clue in clues_in(turn) {
+    if not @clues.has(clue) and not news.has(clue) { news.push(clue) }
+  }
+
+  @clues += news
+  for scene in turn.scenes {
+    if scene.clue is none { continue }
+    @sightings.retain(sighting => sighting.scene != scene)
+    @sightings.push(Sighting { scene, minute: turn.world.minute, place: scene.place(turn.world) })
+  }
+
+  if turn.world.is_over() { @tuesdays_lived += 1 }
+  if turn.world.is_won() { @winning_steps = lived.steps() }
+  news
+}
+
+pub fn Knowledge.understands(self, scene: Scene) -> Bool {
+  scene.clue is some(clue) and @clues.has(clue)
+}
+
+pub fn Knowledge.next_lead(self, question: Question) -> Clue? {
+  question.clues().first_where(clue => not @clues.has(clue))
+}
+
+// The deeds that would occur to the player here. Knowledge decides only this, and never what a deed
+// does, so it can't make the same steps turn out differently.
+pub fn Knowledge.ideas(self, now: World) -> List<Deed> {
+  Deed.all.filter(deed => {
+    is_known = if deed.idea is some(clue) { @clues.has(clue) } else { true }
+    is_known and deeds.occasion(deed) is some(need) and need.holds(now)
+  })
+}

@@ -1,0 +1,71 @@
+import ./scripts { Direction }
+
+fn live_through(edit knowledge: Knowledge, script: [Direction]) {
+  var lived = Morning()
+  for step in scripts.steps_of(script) {
+    expect lived.attempt(step) is none
+    _ = knowledge.observe(lived)
+  }
+}
+
+test "from another room you hear when and where, but learn nothing" {
+  var knowledge = Knowledge {}
+  live_through(edit knowledge, [:until(28)])
+  expect knowledge.clues.is_empty() and knowledge.tuesdays_lived == 0
+  expect knowledge.sightings.map(it => (it.minute, it.place))
+    == [(15, :lobby), (17, :bakery), (21, :roof), (28, :boiler_room)]
+}
+
+test "seeing Gus kick the boiler gives you the idea, once" {
+  var knowledge = Knowledge {}
+  beside_boiler = World { you: :boiler_room }
+  expect knowledge.ideas(beside_boiler).is_empty()
+  for _ in 0..2 {
+    live_through(edit knowledge, [:go(:boiler_room), :until(40)])
+  }
+
+  expect knowledge.clues == [:boiler_kick] and knowledge.tuesdays_lived == 2
+  expect knowledge.ideas(beside_boiler) == [:kick_boiler]
+}
+
+test "a sighting moves when its scene does" {
+  var knowledge = Knowledge {}
+  live_through(edit knowledge, [:until(40)])
+  live_through(edit knowledge, scripts.neighbourly)
+  expect knowledge.sightings.filter(it => it.scene == :pell_listens).map(it => it.minute) == [22]
+}
+
+test "a win is remembered through later losses" {
+  var knowledge = Knowledge {}
+  live_through(edit knowledge, scripts.sneaky)
+  live_through(edit knowledge, [:until(40)])
+  expect knowledge.winning_steps == scripts.steps_of(scripts.sneaky)
+}
+
+table following_hint(clue: Clue) -> List<Direction> {
+  :dog_jogs         => [:go(:kitchen), :until(39)]
+  :pigeon_jogs      => [:go(:roof), :act(:salute_pigeon)]
+  :juno_feeds       => [:go(:bedroom), :act(:ask_juno)]
+  :shoe_under_dog   => [:go(:first_landing), :until(33)]
+  :dog_hates_noise  => [:go(:first_landing), :act(:pat_dog)]
+  :buzzer           => [:go(:lobby), :until(38)]
+  :late_bath        => [:go(:salon), :act(:ask_madame)]
+  :boiler_kick      => [:go(:boiler_room), :until(28)]
+  :draught          => [:go(:roof), :until(37)]
+  :gus_airs         => [:go(:roof), :until(21)]
+  :rolls_burn       => [:go(:bakery), :until(17)]
+  :juno_leaves_door => scripts.sneaky[..9]
+  :half_turn        => [:go(:bedroom), :act(:read_project)]
+  :pell_is_proud    => [:go(:kitchen), :act(:warn_pell)]
+  :pell_listens     => [:go(:top_landing), :until(31)]
+  :gus_hunts        => [:go(:lobby), :until(18), :act(:take_ladder), :go(:kitchen), :act(:stand_ladder), :until(32)]
+  :gus_loves_tea    => [:go(:lobby), :act(:ask_gus)]
+}
+
+test "each hint leads to its clue" {
+  for clue in Clue.all {
+    var knowledge = Knowledge {}
+    live_through(edit knowledge, following_hint(clue))
+    expect knowledge.clues.has(clue)
+  }
+}
