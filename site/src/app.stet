@@ -1,10 +1,17 @@
-import ./art/building { Building }
-import ./rules/world { World }
+import ./art/stage { Stage }
+import ./rules/deeds { Step }
+import ./rules/morning { Morning }
+
+var lived = Morning()
 
 view Page() {
   <main class="light">
-    <svg class="drawing" viewBox="0 0 960 600" role="img" aria-label="The building">
-      <Building now={World {}}/>
-    </svg>
+    <button
+      disabled={@lived.now().is_over()}
+      on.click={_ = @lived.attempt(Step { deed: :wait, place: :home })}
+    >
+      "Wait a minute"
+    </button>
+    <Stage lived={@lived}/>
   </main>
 }

@@ -66,23 +66,27 @@ table mark(resident: Resident, place: Place) -> F64 {
 
 pub fn your_spot(now: World) -> Spot { Spot { place: now.you, across: your_mark(now.you) } }
 
-pub fn ladder_spot(place: Place) -> Spot {
-  Spot {
-    place,
-    across: if place == :lobby {
-      32.0
-    } else if place == :kitchen {
-      176.0
-    } else {
-      (your_mark(place) - 130.0).abs()
-    },
+table ladder_mark(place: Place) -> F64 {
+  :kitchen           => 176.0
+  :salon or :bedroom => 84.0
+  :roof              => 190.0
+  else               => 32.0
+}
+
+// The ladder is off the ground only while someone's carrying it.
+pub fn ladder_spot(now: World) -> Spot {
+  place = residents.ladder_place(now)
+  match now.ladder {
+    :with_you => Spot { place, across: your_mark(place) - 30.0, up: 22.0 }
+    :with_gus if place != :boiler_room => Spot { place, across: mark(:gus, place) - 30.0, up: 22.0 }
+    else => Spot { place, across: ladder_mark(place) }
   }
 }
 
 pub fn spot_of(resident: Resident, now: World) -> Spot? {
   place = try resident.place(now)
   usual = Spot { place, across: mark(resident, place) }
-  up_ladder = Spot { ..ladder_spot(place), up: ladder_height }
+  up_ladder = Spot { place, across: ladder_mark(place), up: ladder_height }
   match resident {
     :pell if now.is_pell_up_ladder => up_ladder
     :gus if place == :lobby and now.ladder == :standing(:lobby) => up_ladder
