@@ -1,17 +1,21 @@
+import widgets/tooltips
 import ./art/stage { Stage }
-import ./rules/deeds { Step }
-import ./rules/morning { Morning }
-
-var lived = Morning()
+import ./game
+import ./ui/controls { Controls }
+import ./ui/here { Here }
+import ./ui/rooms { RoomButtons }
 
 view Page() {
-  <main class="light">
-    <button
-      disabled={@lived.now().is_over()}
-      on.click={_ = @lived.attempt(Step { deed: :wait, place: :home })}
-    >
-      "Wait a minute"
-    </button>
-    <Stage lived={@lived}/>
+  <main class="light game">
+    <header class="top">
+      <h1>"Butter Side Up " <em>"Tuesday"</em></h1>
+      <Controls/>
+    </header>
+    <div class="stage">
+      <Stage lived={game.lived}/>
+      <RoomButtons/>
+    </div>
+    <aside class="side-panel"><Here/></aside>
+    <tooltips.Tooltips/>
   </main>
 }

@@ -35,6 +35,18 @@ pub fn World.has_hot_tea(self) -> Bool {
   @tea_made_at is some(made) and @minute - made <= minutes_tea_stays_hot
 }
 
+pub fn World.carried(self) -> List<Text> {
+  var things = List<Text>()
+  if @tea_made_at is not none {
+    things.push(if @has_hot_tea() { "hot tea" } else { "cold tea" })
+  }
+
+  if @has_roll { things.push("a sausage roll") }
+  if @shoe == :with_you { things.push("Juno’s shoe") }
+  if @ladder == :with_you { things.push("the ladder") }
+  things
+}
+
 // The toast always falls. All that can be changed is how far, and with how much spin.
 table half_turns_of(is_high: Bool, is_jogged: Bool) -> Int {
   false | false => 1

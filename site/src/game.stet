@@ -1,0 +1,93 @@
+// The page's state, in two parts: `saved` outlasts 8:40, and `today` doesn't.
+import storage
+import ./rules/clues { Clue }
+import ./rules/day { Day }
+import ./rules/deeds { Deed, Step }
+import ./rules/memory { Memory }
+import ./rules/places { Place }
+
+// What the player has asked for: to get to `goal`, and to let the clock run as far as `until`.
+data Errand { goal: Place? = none, until: Int = 0 }
+
+pub data Discovery { minute: Int, key clue: Clue }
+
+data Today {
+  day: Day = Day(),
+  errand: Errand = Errand {},
+  is_running: Bool = false,
+  discoveries: List<Discovery> = [],
+}
+
+live saved = storage.slot("butter-side-up", Memory {})
+var today = Today {}
+
+pub live knowledge = @saved.value.knowledge
+pub live lived = @today.day.morning
+pub live now = @lived.now()
+pub live is_running = @today.is_running
+pub live discoveries = @today.discoveries
+
+// The morning that has just ended is already counted among those lived.
+pub live tuesday_number = @knowledge.tuesdays_lived + (if @now.is_over() { 0 } else { 1 })
+
+pub fn wake() { @today = Today {} }
+
+pub fn act(deed: Deed) {
+  @today.errand = Errand {}
+  tick(Step { deed, place: @now.you })
+}
+
+pub fn go(place: Place) {
+  if place != @now.you { begin(Errand { goal: place }) }
+}
+
+pub fn wait_until(minute: Int) { begin(Errand { until: minute }) }
+
+pub fn pause() { @today.is_running = false }
+
+pub fn skip_to_end() {
+  @today.errand = Errand {}
+  while not @now.is_over() { tick(errand_step()) }
+}
+
+fn begin(errand: Errand) {
+  @today.errand = errand
+  tick(errand_step())
+}
+
+fn errand_step() -> Step {
+  place = @now.you.toward(@today.errand.goal else @now.you)
+  Step { deed: if place == @now.you { :wait } else { :walk }, place }
+}
+
+fn is_errand_done() -> Bool {
+  errand_step().deed == :wait and @now.minute >= @today.errand.until
+}
+
+// The clock stops whenever there's something new to read, or nothing left to do.
+fn tick(wish: Step) {
+  if @now.is_over() { return }
+  @today.day.advance([], wish)
+  has_news = take_notes()
+  @today.is_running = not (has_news or is_errand_done() or @now.is_over())
+}
+
+// Returns whether the latest minute held a new clue.
+fn take_notes() -> Bool {
+  so_far = @lived
+  news = @saved.change(it => it.knowledge.observe(so_far))
+  @today.discoveries += news.map(clue => Discovery { minute: so_far.now().minute, clue })
+  not news.is_empty()
+}
+
+task run_clock {
+  run while @is_running
+  restart on @now.minute
+
+  loop {
+    was_quiet =
+      @lived.turns.last() is some(turn) and turn.step.deed == :wait and turn.scenes.is_empty()
+    await sleep(if was_quiet { 500ms } else { 850ms })
+    tick(errand_step())
+  }
+}

@@ -1,0 +1,49 @@
+// Where you are, what you're carrying, and what you could do with this minute.
+import ../art/people { Portrait }
+import ../game
+import ../rules/deeds { Deed, Step }
+import ../rules/residents
+import ./symbols { DeedIcon }
+
+pub view Here() {
+  live ideas = game.knowledge.ideas(game.now)
+
+  <section class="here" aria-label="Here and now" tabindex="-1">
+    <header>
+      <h2>{game.now.you.title}</h2>
+      for resident in residents.present(game.now, game.now.you) {
+        <span role="img" aria-label={resident.title} data-tip="{resident.title}, {resident.role}">
+          <Portrait resident={resident}/>
+        </span>
+      }
+    </header>
+    if not game.now.carried().is_empty() {
+      <p class="carried-things">
+        "Carrying" for thing in game.now.carried() { <b>{thing}</b> }
+      </p>
+    }
+    if not game.now.is_over() {
+      <div class="deeds">
+        for deed in @ideas { <DeedButton deed={deed}/> }
+      </div>
+      if @ideas.is_empty() {
+        <p class="muted">"Nothing to do here yet. Wait and watch, or pick another room."</p>
+      }
+    }
+  </section>
+}
+
+view DeedButton(deed: Deed) {
+  live unmet = Step { deed, place: game.now.you }.first_unmet(game.now)
+
+  if @unmet is some(need) {
+    <p class="deed">
+      <DeedIcon deed={deed}/><span>{deed.label}<small>{need.explain(game.now)}</small></span>
+    </p>
+  } else {
+    // The second half of a double click would spend another minute.
+    <button class="deed" on.click={if event.click_count < 2 { game.act(deed) }}>
+      <DeedIcon deed={deed}/>{deed.label}
+    </button>
+  }
+}
