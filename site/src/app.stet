@@ -2,7 +2,7 @@ import widgets/tooltips
 import ./art/stage { Stage }
 import ./game
 import ./ui/controls { Controls }
-import ./ui/here { Here }
+import ./ui/side_panel { SidePanel }
 import ./ui/rooms { RoomButtons }
 
 view Page() {
@@ -15,7 +15,7 @@ view Page() {
       <Stage lived={game.lived}/>
       <RoomButtons/>
     </div>
-    <aside class="side-panel"><Here/></aside>
+    <SidePanel/>
     <tooltips.Tooltips/>
   </main>
 }

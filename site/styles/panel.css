@@ -23,3 +23,37 @@ p.deed {
 
   small { display: block; font-style: italic }
 }
+
+.side-panel [role=tablist] { flex: none; margin: 0; padding: 0 14px; background: #fbf1dc }
+.side-panel [role=tabpanel] { margin: 0; padding: 0 }
+#reading { flex: 1; overflow-y: auto }
+
+.diary { margin: 0; padding: 0; list-style: none; font: 1rem/1.35 var(--font-heading) }
+
+.diary li {
+  display: grid;
+  grid-template-columns: 2.4rem 1fr;
+  gap: 7px 0;
+  margin: 0;
+  padding: 10px 14px;
+  border-top: 1px solid var(--crust);
+  animation: fade-in 0.4s;
+
+  &:not(:first-child) { color: var(--soft-ink) }
+  time { font: 700 0.8rem/1.7 var(--font-sans) }
+  p { grid-column: 2; display: flex; gap: 8px }
+  svg { flex: none; width: 1.7rem; margin-top: 3px }
+  .portrait { height: 1.7rem; margin-top: 0 }
+}
+
+.heard { color: var(--soft-ink); font-style: italic }
+.discovery { padding: 6px 8px 6px 2px; border-radius: 7px; background: var(--pale-butter); color: var(--ink); font: 0.875rem/1.35 var(--font-sans) }
+
+.notebook section { padding: 12px 14px; border-bottom: 1px solid var(--crust) }
+.notebook h3 { display: flex; align-items: baseline; justify-content: space-between; font-size: 1.15rem }
+.notebook h3 small { color: var(--soft-ink); font: 0.8rem var(--font-sans) }
+.notebook ul { margin: 0; padding: 0; list-style: none }
+.notebook li { margin: 6px 0; padding: 6px 9px; border-radius: 7px; background: var(--pale-butter); line-height: 1.35 }
+.notebook details { padding: 0; border: 0 }
+.notebook summary { width: fit-content; padding: 4px 0; color: var(--jam) }
+.notebook details p { font: italic 1rem/1.35 var(--font-heading) }

@@ -1,0 +1,53 @@
+import test_tabs { css }
+import ../player { choose, idle_until, open_game, time }
+
+with test_tabs
+
+test "the diary has only noises for what happens elsewhere, with the latest first" {
+  tab = open_game()
+  idle_until(tab, "8:15")
+  expect tab.texts(css(".diary time")) == ["8:15", "8:14", "8:11", "8:10"]
+  expect tab.texts(css(".heard"))
+    == ["“ICE, Gus!” from the lobby.", "“Ding!” from the bakery.", "“Brrr!” from Madame’s flat."]
+  expect tab.is_visible("Notebook · 0 of 17")
+}
+
+test "a discovery stops the clock, and goes in the notebook" {
+  tab = open_game()
+  choose(tab, "Go to the boiler room")
+  choose(tab, "Let it run")
+  expect time(tab) == "8:28" and tab.has_text(css(".discovery"), "kick it low on the left")
+  tab.click("Notebook · 1 of 17")
+  expect tab.texts(css(".notebook h3 small")) == ["0 of 4", "1 of 4", "0 of 4", "0 of 5"]
+  expect tab.texts(css(".notebook li b")) == ["The boiler’s secret."]
+}
+
+test "a hint stays hidden until it's asked for, and moves on once it has been followed" {
+  tab = open_game()
+  choose(tab, "Go to Juno’s room")
+  tab.click("Read the science project")
+  tab.click("Notebook · 1 of 17")
+  expect not tab.is_visible("Try warning Mr Pell.")
+  tab.click("Hint: Why butter side down?")
+  expect tab.is_visible("Try warning Mr Pell.")
+}
+
+test "two tabs have a morning each, and pool what they learn" {
+  (one, other) = (open_game(), open_game())
+  one.click("Go to Juno’s room")
+  other.click("Go to the first landing")
+  one.click("Read the science project")
+  other.click("Pat Biscuit")
+  one.click("Wait a minute")
+  expect (time(one), time(other)) == ("8:13", "8:12")
+  expect one.is_visible("Notebook · 2 of 17") and other.is_visible("Notebook · 2 of 17")
+}
+
+test "the game can still be played if the browser won't save it" {
+  tab = open_game()
+  tab.set_storage_full(true)
+  choose(tab, "Go to Juno’s room")
+  tab.click("Read the science project")
+  tab.click("Talk to Juno")
+  expect tab.is_visible("Notebook · 2 of 17")
+}
