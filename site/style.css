@@ -2,6 +2,7 @@
 @import "./styles/drawing.css";
 @import "./styles/layout.css";
 @import "./styles/panel.css";
+@import "./styles/ending.css";
 
 @palette { color: #b4452f; gray: warm }
 
@@ -9,6 +10,7 @@
   --ink: #3b2a2a;
   --soft-ink: #6f5a52;
   --paper: #fffaf0;
+  --tablecloth: #f7ecd6;
   --crust: #e6d5b8;
   --butter: #ffd24d;
   --pale-butter: #fff0bf;
@@ -18,5 +20,6 @@
   --radius: 9px;
 }
 
-body { background: #f7ecd6; color: var(--ink) }
+body, main { background: var(--tablecloth); color: var(--ink) }
+h1, h2, h3, p { margin: 0 }
 h1, h2, h3 { font-family: var(--font-heading); font-weight: 700 }

@@ -1,19 +1,24 @@
 import widgets/tooltips
 import ./art/stage { Stage }
+import ./art/toast { Slice }
 import ./game
 import ./ui/controls { Controls }
-import ./ui/side_panel { SidePanel }
+import ./ui/ending { Ending }
 import ./ui/rooms { RoomButtons }
+import ./ui/side_panel { SidePanel }
 
 view Page() {
   <main class="light game">
     <header class="top">
+      <svg class="drawing logo" viewBox="-20 -20 40 40" aria-hidden="true">
+        <Slice is_butter_up={true}/>
+      </svg>
       <h1>"Butter Side Up " <em>"Tuesday"</em></h1>
       <Controls/>
     </header>
     <div class="stage">
       <Stage lived={game.lived}/>
-      <RoomButtons/>
+      if game.now.is_over() { <Ending/> } else { <RoomButtons/> }
     </div>
     <SidePanel/>
     <tooltips.Tooltips/>

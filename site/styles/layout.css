@@ -17,9 +17,10 @@
   gap: 8px;
   margin-bottom: -10px;
   padding: 8px 0;
-  background: #f7ecd6;
+  background: var(--tablecloth);
 }
 
+.logo { flex: none; width: 2.3rem; rotate: -10deg }
 .top h1 { font-size: 1.7rem; white-space: nowrap }
 .top h1 em { color: var(--jam) }
 
@@ -51,11 +52,10 @@ button:not(.plain, .ghost, .link, .danger, [role=tab]) {
   min-height: 0;
   padding: 0;
   border-radius: 0;
-  background: #3b2a3a26;
-  opacity: 1;
+  background: #5a30201f;
   transition: background 0.3s;
 
-  &:first-of-type, &[aria-current=location] { background: none }
+  &.roof, &[aria-current=location] { background: none }
   &:hover:enabled { background: none; box-shadow: inset 0 0 0 3px var(--butter) }
 
   span {
@@ -71,7 +71,8 @@ button:not(.plain, .ghost, .link, .danger, [role=tab]) {
     white-space: nowrap;
   }
 
-  &:first-of-type span { border-radius: 7px }
+  &.roof span { border-radius: 7px }
+  &:is(.lobby, .first_landing, .top_landing) span { inset: 0 0 auto auto; border-radius: 0 0 0 7px }
   &[aria-current=location] span { background: var(--butter); color: var(--ink); font-weight: 700 }
   i { display: none; font-style: normal }
   &:is(:hover, :focus-visible) i { display: inline }

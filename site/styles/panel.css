@@ -8,7 +8,7 @@
 .carried-things { display: flex; flex-wrap: wrap; gap: 6px; color: var(--soft-ink) }
 .carried-things b { padding: 0 8px; border-radius: 1em; background: #e2efe0; color: var(--ink); font-weight: 500 }
 
-.deeds { display: flex; flex-wrap: wrap; gap: 8px }
+.deeds { display: flex; flex-wrap: wrap; align-items: center; gap: 8px }
 .deeds:empty { display: none }
 
 p.deed {

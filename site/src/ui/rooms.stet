@@ -8,10 +8,9 @@ pub view RoomButtons() {
     frame = geometry.frame(place)
     minutes = game.now.you.minutes_to(place)
     <button
-      class="plain room"
+      class="plain room {place.name}"
       aria-label="Go to {place.phrase}"
       aria-current={if minutes == 0 { "location" } else { "false" }}
-      disabled={game.now.is_over()}
       style.left="{100.0 * frame.left / geometry.width}%"
       style.top="{100.0 * (frame.floor - frame.height) / geometry.height}%"
       style.width="{100.0 * frame.width / geometry.width}%"

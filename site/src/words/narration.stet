@@ -64,7 +64,17 @@ pub type Line = did(deed: Deed, text: Text) | saw(star: Resident, text: Text) | 
 
 pub fn lines(turn: Turn) -> List<Line> {
   var told = List<Line>()
-  if deed_text(turn.step.deed) is some(text) { told.push(:did(turn.step.deed, text)) }
+  deed = turn.step.deed
+  if deed_text(deed) is some(text) {
+    told.push(
+      if deeds.occasion(deed) is some(:with_resident(other)) {
+        :saw(other, text)
+      } else {
+        :did(deed, text)
+      }
+    )
+  }
+
   for scene in turn.scenes {
     place = scene.place(turn.world)
     if place == turn.world.you {
