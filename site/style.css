@@ -2,6 +2,7 @@
 @import "./styles/drawing.css";
 @import "./styles/layout.css";
 @import "./styles/panel.css";
+@import "./styles/timeline.css";
 @import "./styles/ending.css";
 
 @palette { color: #b4452f; gray: warm }

@@ -6,6 +6,7 @@ import ./ui/controls { Controls }
 import ./ui/ending { Ending }
 import ./ui/rooms { RoomButtons }
 import ./ui/side_panel { SidePanel }
+import ./ui/timeline { Timeline }
 
 view Page() {
   <main class="light game">
@@ -21,6 +22,7 @@ view Page() {
       if game.now.is_over() { <Ending/> } else { <RoomButtons/> }
     </div>
     <SidePanel/>
+    <Timeline/>
     <tooltips.Tooltips/>
   </main>
 }

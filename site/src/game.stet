@@ -43,6 +43,8 @@ pub fn go(place: Place) {
 
 pub fn wait_until(minute: Int) { begin(Errand { until: minute }) }
 
+pub fn attend(place: Place, minute: Int) { begin(Errand { goal: place, until: minute }) }
+
 pub fn pause() { @today.is_running = false }
 
 pub fn skip_to_end() {

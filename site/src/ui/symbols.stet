@@ -1,5 +1,6 @@
 import icons { Icon }
-import ../rules/deeds { Deed }
+import ../rules/clock
+import ../rules/deeds { Deed, Step }
 
 table symbol(deed: Deed) -> icons.Drawing {
   :walk                                 => icons.footprints
@@ -25,4 +26,19 @@ table symbol(deed: Deed) -> icons.Drawing {
 
 pub view DeedIcon(deed: Deed) {
   <Icon name={symbol(deed)}/>
+}
+
+pub view StepCell(step: Step, minute: Int, ...span) {
+  live label = "{clock.time(minute)} {step.describe()}"
+
+  <span
+    class="cell"
+    class.idle={step.deed.is_idle()}
+    role="img"
+    aria-label={@label}
+    data-tip={@label}
+    ...
+  >
+    <DeedIcon deed={step.deed}/>
+  </span>
 }

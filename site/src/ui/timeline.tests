@@ -1,0 +1,29 @@
+import test_tabs { css }
+import ../player { choose, open_game, time }
+
+with test_tabs
+
+test "the ruler waits until a minute, and today's lane shows each step in its column" {
+  tab = open_game()
+  choose(tab, "Wait until 8:13")
+  tab.click("Make tea")
+  expect time(tab) == "8:14" and tab.is_disabled("Wait until 8:14")
+  expect tab.count(css(".lived .cell")) == 4
+  expect tab.attribute(css(".lived .cell:not(.idle)"), "aria-label") == "8:13 Make tea"
+  expect (
+    tab.bounding_box(css(".lived .cell:not(.idle)")).x - tab.bounding_box("Wait until 8:13").x
+  ).abs() < 3.0
+}
+
+test "a noise leaves a question mark, which takes you to its answer on the next Tuesday" {
+  tab = open_game()
+  choose(tab, "Wait until 8:30")
+  clang = "“CLANG!” at 8:28, in the boiler room."
+  tab.click(clang)
+  expect time(tab) == "8:30" and tab.count(css(".pin.mystery")) == 4
+
+  tab.reload()
+  choose(tab, clang)
+  expect time(tab) == "8:28" and tab.texts(css(".here h2")) == ["Boiler room"]
+  expect tab.count(css(".pin.mystery")) == 3 and tab.count(css(".pin")) == 4
+}

@@ -1,0 +1,71 @@
+.timeline {
+  grid-column: 1 / -1;
+  overflow-x: auto;
+  border: 1.5px solid var(--ink);
+  border-radius: 12px;
+  background: var(--paper);
+}
+
+.lanes { min-width: 1000px }
+.lane { display: grid; grid-template-columns: var(--label-width, 232px) 1fr; min-height: 34px }
+.lane + .lane { border-top: 1px solid var(--crust) }
+
+.lane > :first-child {
+  position: sticky;
+  left: 0;
+  z-index: 2;
+  display: flex;
+  align-items: center;
+  justify-content: space-between;
+  padding: 0 6px 0 12px;
+  border-right: 1px solid var(--crust);
+  background: #fbf1dc;
+  font-weight: 600;
+}
+
+.track {
+  display: grid;
+  grid-template-columns: repeat(30, minmax(0, 1fr));
+  background: linear-gradient(to left, #f1e5cf 1px, transparent 0) 0 0 / calc(100% / 30);
+
+  > * { grid-row: 1; display: flex }
+}
+
+.playhead { background: #ffd24d55 }
+
+.ruler { min-height: 26px }
+
+.ruler button {
+  align-items: center;
+  justify-content: center;
+  min-height: 0;
+  border-radius: 0;
+  color: var(--soft-ink);
+  font-size: 0.72rem;
+
+  &.fifth { color: var(--ink); font-weight: 700 }
+  &:hover:enabled { background: var(--pale-butter) }
+  &[aria-current=time] { background: var(--butter); color: var(--ink); opacity: 1 }
+}
+
+.pins { align-items: center; justify-content: center }
+
+.pin {
+  flex: none;
+  display: grid;
+  place-items: center;
+  width: 26px;
+  height: 26px;
+  min-height: 0;
+  border: 1.5px solid var(--ink);
+  border-radius: 50%;
+
+  &:not(:only-child) { margin: 0 -6px; scale: 0.8; translate: 0 6px }
+  &:not(:only-child):nth-child(odd) { translate: 0 -6px }
+  &:hover { z-index: 1 }
+  &.mystery { border: 1.5px dashed var(--jam); background: var(--paper); color: var(--jam); font-weight: 700 }
+  .portrait { width: 100%; height: 100% }
+}
+
+.cell { flex: 1; display: grid; place-items: center; min-width: 0; margin: 3px 1px; border-radius: 6px; background: var(--butter) }
+.cell.idle { background: #f3e8d2; color: var(--soft-ink) }
