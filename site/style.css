@@ -4,6 +4,7 @@
 @import "./styles/panel.css";
 @import "./styles/timeline.css";
 @import "./styles/ending.css";
+@import "./styles/dialogs.css";
 
 @palette { color: #b4452f; gray: warm }
 

@@ -5,8 +5,16 @@ import ./game
 import ./ui/controls { Controls }
 import ./ui/ending { Ending }
 import ./ui/rooms { RoomButtons }
+import ./ui/save_dialog { SaveDialog }
 import ./ui/side_panel { SidePanel }
 import ./ui/timeline { Timeline }
+
+var is_saving = false
+
+fn start_saving() {
+  game.pause()
+  @is_saving = true
+}
 
 view Page() {
   <main class="light game">
@@ -22,7 +30,8 @@ view Page() {
       if game.now.is_over() { <Ending/> } else { <RoomButtons/> }
     </div>
     <SidePanel/>
-    <Timeline/>
+    <Timeline on.save={start_saving()}/>
+    if @is_saving { <SaveDialog on.close={@is_saving = false}/> }
     <tooltips.Tooltips/>
   </main>
 }

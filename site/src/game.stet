@@ -22,6 +22,8 @@ live saved = storage.slot("butter-side-up", Memory {})
 var today = Today {}
 
 pub live knowledge = @saved.value.knowledge
+pub live playbook = @saved.value.playbook
+pub live plan = @playbook.plan()
 pub live lived = @today.day.morning
 pub live now = @lived.now()
 pub live is_running = @today.is_running
@@ -50,6 +52,11 @@ pub fn pause() { @today.is_running = false }
 pub fn skip_to_end() {
   @today.errand = Errand {}
   while not @now.is_over() { tick(errand_step()) }
+}
+
+pub fn save_routine(name: Str, first: Int, last: Int) {
+  so_far = @lived
+  @saved.change(it => it.playbook.save(name, so_far, first, last))
 }
 
 fn begin(errand: Errand) {

@@ -69,3 +69,10 @@
 
 .cell { flex: 1; display: grid; place-items: center; min-width: 0; margin: 3px 1px; border-radius: 6px; background: var(--butter) }
 .cell.idle { background: #f3e8d2; color: var(--soft-ink) }
+
+.advice { position: sticky; left: 0; padding: 9px 12px; border-top: 1px solid var(--crust); color: var(--soft-ink) }
+
+.routine .name { overflow: hidden; text-overflow: ellipsis; white-space: nowrap }
+.block { margin: 3px 0; overflow: hidden; border: 1.5px solid var(--ink); border-radius: 7px }
+.block .cell { margin: 0; border-radius: 0 }
+.block .idle { background: var(--pale-butter) }

@@ -32,6 +32,15 @@ pub table Deed    | label: Str                 | idea: Clue?     | lesson: Clue?
 
 pub fn Deed.is_idle(self) -> Bool { self is :walk | :wait }
 
+// Whether it changes anything, beyond where you are and what you know.
+pub fn Deed.is_work(self) -> Bool {
+  match self {
+    :walk | :wait | :warn_pell | :ask_madame | :ask_gus | :ask_baker | :ask_juno => false
+    :pat_dog | :salute_pigeon | :read_project => false
+    else => true
+  }
+}
+
 // One minute of a morning. A walk ends at `place`, and any other deed is done there.
 pub data Step { deed: Deed, place: Place }
 

@@ -1,18 +1,26 @@
 // The morning from left to right, with a column for each minute.
+import icons { Icon }
 import ../art/people { Portrait }
 import ../game
 import ../rules/clock
 import ../rules/clues
 import ../rules/memory { Sighting }
+import ./routine_lane { RoutineLane }
 import ./symbols { StepCell }
 
-pub view Timeline() {
+pub view Timeline(on.save) {
   <section class="timeline" aria-label="Timeline">
     <div class="lanes">
       <Ruler/>
       <Noticed/>
-      <Lived/>
+      <Lived on.save={on.save()}/>
+      for routine in game.playbook.routines { <RoutineLane routine={routine}/> }
     </div>
+    if game.playbook.routines.is_empty() {
+      <p class="advice">
+        "When something goes well, save it as a routine. It’ll appear here, and run itself on every Tuesday after."
+      </p>
+    }
   </section>
 }
 
@@ -93,9 +101,14 @@ view Pin(sighting: Sighting) {
   </button>
 }
 
-view Lived() {
+view Lived(on.save) {
   <div class="lane lived">
-    <p>"Today"</p>
+    <div>
+      "Today"
+      <button class="small" disabled={game.lived.turns.is_empty()} on.click={on.save()}>
+        <Icon name={icons.bookmark_plus}/>"Save a routine"
+      </button>
+    </div>
     <Track>
       for turn in game.lived.turns key turn.world.minute {
         <Span start={turn.minute()}><StepCell step={turn.step} minute={turn.minute()}/></Span>

@@ -1,0 +1,52 @@
+import test_tabs { BrowserTab, css }
+import ../player { choose, open_game, time }
+
+with test_tabs
+
+fn tea_and_rolls() -> BrowserTab {
+  tab = open_game()
+  for target in [
+    "Make tea", "Go to the bakery", "Wait a minute", "Rescue the rolls", "Wait a minute",
+  ] {
+    choose(tab, target)
+  }
+
+  tab
+}
+
+test "there's nothing to save until a minute has passed, and then one step is enough" {
+  tab = open_game()
+  expect tab.is_disabled("Save a routine")
+  tab.click("Make tea")
+  tab.click("Save a routine")
+  tab.type("Name", "   ")
+  tab.click("Save")
+  expect tab.texts(css(".routine .name")) == ["Make tea"]
+}
+
+test "the chosen stretch is the one that's saved, and it outlasts a reload" {
+  tab = tea_and_rolls()
+  tab.click("Save a routine")
+  expect tab.count(css(".save li")) == 5
+  tab.type("First minute", "12")
+  expect tab.texts(css(".save li"))
+    == ["8:12 Walk to the bakery", "8:13 Wait in the bakery", "8:14 Rescue the rolls"]
+  expect tab.count(css(".unchosen")) == 3
+  tab.type("Name", "Bakery run")
+  tab.press("enter")
+  tab.reload()
+  expect tab.texts(css(".routine .name")) == ["Bakery run"] and tab.count(css(".block .cell")) == 3
+  expect tab.attribute(css(".block .cell:not(.idle)"), "aria-label") == "8:14 Rescue the rolls"
+}
+
+test "the dialog stops the clock, and a half-filled one is forgotten" {
+  tab = tea_and_rolls()
+  tab.click("Let it run")
+  tab.click("Save a routine")
+  tab.type("Name", "Never mind")
+  test_tabs.wait(1m)
+  tab.press("escape")
+  expect time(tab) == "8:17" and tab.count(css(".routine")) == 0
+  tab.click("Save a routine")
+  expect tab.value("Name") == ""
+}
