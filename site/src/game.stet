@@ -1,10 +1,11 @@
 // The page's state, in two parts: `saved` outlasts 8:40, and `today` doesn't.
 import storage
 import ./rules/clues { Clue }
-import ./rules/day { Day }
+import ./rules/day { Day, Report }
 import ./rules/deeds { Deed, Step }
 import ./rules/memory { Memory }
 import ./rules/places { Place }
+import ./rules/routines { Routine }
 
 // What the player has asked for: to get to `goal`, and to let the clock run as far as `until`.
 data Errand { goal: Place? = none, until: Int = 0 }
@@ -26,11 +27,19 @@ pub live playbook = @saved.value.playbook
 pub live plan = @playbook.plan()
 pub live lived = @today.day.morning
 pub live now = @lived.now()
+pub live cue = @today.day.cue(@plan)
+pub live fresh_stops = @today.day.fresh_stops()
 pub live is_running = @today.is_running
 pub live discoveries = @today.discoveries
 
 // The morning that has just ended is already counted among those lived.
 pub live tuesday_number = @knowledge.tuesdays_lived + (if @now.is_over() { 0 } else { 1 })
+
+pub fn report_on(routine: Routine) -> Report? { @today.day.report_on(routine) }
+
+pub fn steps_done(routine: Routine) -> Int { @today.day.steps_done(routine) }
+
+pub fn explain(report: Report) -> Text { @today.day.explain(report) }
 
 pub fn wake() { @today = Today {} }
 
@@ -49,9 +58,17 @@ pub fn attend(place: Place, minute: Int) { begin(Errand { goal: place, until: mi
 
 pub fn pause() { @today.is_running = false }
 
+pub fn carry_on() { tick(errand_step()) }
+
+pub fn take_over() {
+  @today.day.take_over(@plan)
+  @today.errand = Errand {}
+  pause()
+}
+
 pub fn skip_to_end() {
   @today.errand = Errand {}
-  while not @now.is_over() { tick(errand_step()) }
+  while not @now.is_over() { carry_on() }
 }
 
 pub fn save_routine(name: Str, first: Int, last: Int) {
@@ -61,7 +78,7 @@ pub fn save_routine(name: Str, first: Int, last: Int) {
 
 fn begin(errand: Errand) {
   @today.errand = errand
-  tick(errand_step())
+  carry_on()
 }
 
 fn errand_step() -> Step {
@@ -76,9 +93,16 @@ fn is_errand_done() -> Bool {
 // The clock stops whenever there's something new to read, or nothing left to do.
 fn tick(wish: Step) {
   if @now.is_over() { return }
-  @today.day.advance([], wish)
+  minute = @now.minute
+
+  // A walk that a routine interrupts isn't taken up again afterwards.
+  if @cue is not none and minute >= @today.errand.until { @today.errand = Errand {} }
+  @today.day.advance(@plan, wish)
+  if @now.minute == minute { return pause() }
+
   has_news = take_notes()
-  @today.is_running = not (has_news or is_errand_done() or @now.is_over())
+  has_more_to_do = @cue is not none or not is_errand_done()
+  @today.is_running = has_more_to_do and not has_news and not @now.is_over()
 }
 
 // Returns whether the latest minute held a new clue.
@@ -97,6 +121,6 @@ task run_clock {
     was_quiet =
       @lived.turns.last() is some(turn) and turn.step.deed == :wait and turn.scenes.is_empty()
     await sleep(if was_quiet { 500ms } else { 850ms })
-    tick(errand_step())
+    carry_on()
   }
 }

@@ -1,9 +1,25 @@
 // What a player does, for the page tests to share.
+import json
 import test_tabs { BrowserTab, becomes_true, css, open_tab }
+import ./rules/clues { Clue }
+import ./rules/memory { Knowledge, Memory }
+import ./rules/scripts
 
 pub fn open_game() -> BrowserTab {
   tab = open_tab("/")
   tab.set_frame_rate(4)
+  tab
+}
+
+// Opens a game that knows every clue, with routines cut from the neighbourly way to win.
+pub fn open_with_routines(stretches: [(Str, Int, Int)]) -> BrowserTab {
+  lived = scripts.played(scripts.neighbourly)
+  var saved = Memory { knowledge: Knowledge { clues: Clue.all, tuesdays_lived: 8 } }
+  for (name, first, last) in stretches { saved.playbook.save(name, lived, first, last) }
+
+  tab = open_game()
+  tab.store(:local, "butter-side-up", json.encode(saved))
+  tab.reload()
   tab
 }
 

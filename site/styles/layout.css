@@ -53,6 +53,7 @@ button:not(.plain, .ghost, .link, .danger, [role=tab]) {
   padding: 0;
   border-radius: 0;
   background: #5a30201f;
+  opacity: 1;
   transition: background 0.3s;
 
   &.roof, &[aria-current=location] { background: none }

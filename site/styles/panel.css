@@ -57,3 +57,9 @@ p.deed {
 .notebook details { padding: 0; border: 0 }
 .notebook summary { width: fit-content; padding: 4px 0; color: var(--jam) }
 .notebook details p { font: italic 1rem/1.35 var(--font-heading) }
+
+.autopilot { display: grid; gap: 2px; padding: 8px 12px 12px; border-radius: var(--radius); background: #e2efe0 }
+.autopilot .row { margin-top: 4px }
+.stop { padding: 10px 14px; background: var(--jam); color: #fff }
+.stop .why { margin-top: 4px; font: italic 1.15rem/1.3 var(--font-heading) }
+.autopilot, .stop { overflow-wrap: anywhere }

@@ -76,3 +76,10 @@
 .block { margin: 3px 0; overflow: hidden; border: 1.5px solid var(--ink); border-radius: 7px }
 .block .cell { margin: 0; border-radius: 0 }
 .block .idle { background: var(--pale-butter) }
+.block .done { background: #b5dcae }
+.block .failed { background: var(--jam); color: #fff }
+.approach { align-self: center; height: 14px; background: radial-gradient(circle, #a8937c 1.8px, transparent 2.2px) 0 50% / 9px 14px }
+
+.remark { z-index: 1; align-self: center; justify-self: start; padding: 0 8px; background: var(--paper); color: var(--jam); font-size: 0.85rem; line-height: 1.2 }
+.remark.before { justify-self: end }
+.track > .remark.below { grid-area: 2 / 1 / 3 / -1 }

@@ -63,6 +63,19 @@ pub fn Day.report_on(self, routine: Routine) -> Report? {
 
 fn is_same_run(a: Routine, b: Routine) -> Bool { a.id == b.id and a.start == b.start }
 
+pub fn Day.steps_done(self, routine: Routine) -> Int {
+  if @running is some(other) and is_same_run(other, routine) {
+    return @morning.now().minute - routine.start
+  }
+
+  @report_on(routine)?.done else 0
+}
+
+// The routines that have stopped since the clock last moved.
+pub fn Day.fresh_stops(self) -> List<Report> {
+  @reports.filter(report => report.is_stop() and report.minute() == @morning.now().minute)
+}
+
 pub fn Day.explain(self, report: Report) -> Text {
   match report.outcome {
     :finished => "It ran to the end."

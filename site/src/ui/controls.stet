@@ -9,7 +9,7 @@ pub view Controls() {
       <small>"Tuesday no. {game.tuesday_number}"</small>
       <strong>{clock.time(game.now.minute)}</strong>
     </p>
-    <button disabled={game.now.is_over()} on.click={game.act(:wait)}>
+    <button disabled={game.now.is_over() or game.cue is not none} on.click={game.act(:wait)}>
       <Icon name={icons.hourglass}/><span>"Wait a minute"</span>
     </button>
     <button class="play" disabled={game.now.is_over()} on.click={play_or_pause()}>

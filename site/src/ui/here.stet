@@ -3,6 +3,7 @@ import ../art/people { Portrait }
 import ../game
 import ../rules/deeds { Deed, Step }
 import ../rules/residents
+import ./autopilot { Autopilot }
 import ./symbols { DeedIcon }
 
 pub view Here() {
@@ -22,7 +23,9 @@ pub view Here() {
         "Carrying" for thing in game.now.carried() { <b>{thing}</b> }
       </p>
     }
-    if not game.now.is_over() {
+    if game.cue is some(cue) {
+      <Autopilot cue={cue}/>
+    } else if not game.now.is_over() {
       <div class="deeds">
         for deed in @ideas { <DeedButton deed={deed}/> }
       </div>

@@ -1,6 +1,7 @@
 import widgets/tabs
 import ../game
 import ../rules/clues { Clue }
+import ./autopilot { StopNotice }
 import ./diary { Diary }
 import ./here { Here }
 import ./notebook { Notebook }
@@ -34,6 +35,7 @@ pub view SidePanel() {
       }
     </tabs.Tabs>
     <div id="reading" key={@leaf.name}>
+      for i, report in game.fresh_stops key i { <StopNotice report={report}/> }
       <tabs.Panel id="leaves">
         match @leaf {
           :morning => {

@@ -1,0 +1,64 @@
+import test_tabs { css, wait }
+import ../player { choose, open_game, open_with_routines, time }
+
+with test_tabs
+
+test "a routine that's saved at 8:40 runs itself the next morning, and hands back" {
+  tab = open_game()
+  for target in [
+    "Go to the bakery", "Wait until 8:14", "Rescue the rolls", "Skip to 8:40", "Save a routine",
+    "Save", "Wake up again",
+  ] {
+    choose(tab, target)
+  }
+
+  tab.click("Make tea")
+  tab.click("Wait a minute")
+  expect tab.is_visible("On the way to “Rescue the rolls”") and tab.is_disabled("Go to the roof")
+  wait(1m)
+  expect time(tab) == "8:15" and tab.count(css(".cell.done")) == 1
+  expect tab.texts(css(".carried-things b")) == ["hot tea", "a sausage roll"]
+}
+
+test "a routine stops at the first step that can't be taken, says why, and stops the clock" {
+  tab = open_with_routines([("Shoe", 15, 18)])
+  choose(tab, "Let it run")
+  expect time(tab) == "8:16"
+  expect tab.texts(css(".stop > *"))
+    == ["“Shoe” stopped at 8:16", "Step 2: Swap a roll for the shoe", "You have no sausage roll."]
+  expect tab.count(css(".cell.done")) == 1
+  expect tab.attribute(css(".cell.failed"), "aria-label") == "8:16 Swap a roll for the shoe"
+
+  tab.click("Skip to 8:40")
+  expect tab.texts(css(".here h2")) == ["First landing"]
+  expect tab.texts(css(".remark")) == ["You have no sausage roll."]
+  tab.click("Wake up again")
+  expect tab.count(css(".remark, .stop, .done, .failed")) == 0
+}
+
+test "an overlap is marked before it's run, and explained when it is" {
+  tab = open_with_routines([("Rolls", 14, 18), ("Swap", 16, 16)])
+  expect tab.texts(css(".remark")) == ["Overlaps “Rolls”."]
+  choose(tab, "Let it run")
+  expect tab.texts(css(".why")) == ["You’re busy with “Rolls”."]
+  expect tab.is_visible("Step 3 of 5: Swap a roll for the shoe")
+  choose(tab, "Carry on")
+  expect tab.count(css(".cell.done")) == 5
+}
+
+test "taking over calls a routine off for one morning" {
+  tab = open_with_routines([("Chores", 12, 14)])
+  tab.click("Take over")
+  tab.click("Skip to 8:40")
+  expect tab.count(css(".rolls.burnt")) == 1 and tab.texts(css(".remark")) == ["You took over."]
+  tab.click("Wake up again")
+  tab.click("Skip to 8:40")
+  expect tab.count(css(".rolls.saved")) == 1
+}
+
+test "a walk that a routine interrupts is dropped" {
+  tab = open_with_routines([("Rolls", 14, 14)])
+  tab.click("Wait a minute")
+  choose(tab, "Go to the boiler room")
+  expect time(tab) == "8:15" and tab.texts(css(".here h2")) == ["Bakery"]
+}
