@@ -1,3 +1,4 @@
+import widgets/toasts
 import widgets/tooltips
 import ./art/stage { Stage }
 import ./art/toast { Slice }
@@ -32,6 +33,7 @@ view Page() {
     <SidePanel/>
     <Timeline on.save={start_saving()}/>
     if @is_saving { <SaveDialog on.close={@is_saving = false}/> }
+    <toasts.ToastList/>
     <tooltips.Tooltips/>
   </main>
 }

@@ -37,6 +37,8 @@ pub live tuesday_number = @knowledge.tuesdays_lived + (if @now.is_over() { 0 } e
 
 pub fn report_on(routine: Routine) -> Report? { @today.day.report_on(routine) }
 
+pub fn is_under_way(routine: Routine) -> Bool { @today.day.running?.id == routine.id }
+
 pub fn steps_done(routine: Routine) -> Int { @today.day.steps_done(routine) }
 
 pub fn explain(report: Report) -> Text { @today.day.explain(report) }
@@ -75,6 +77,19 @@ pub fn save_routine(name: Str, first: Int, last: Int) {
   so_far = @lived
   @saved.change(it => it.playbook.save(name, so_far, first, last))
 }
+
+// A routine can't be moved while it's halfway through its steps.
+pub fn move_routine(id: Int, start: Int) {
+  if @today.day.running?.id != id { @saved.change(it => it.playbook.move(id, start)) }
+}
+
+pub fn place_routine(id: Int, is_placed: Bool) {
+  @saved.change(it => it.playbook.set_placed(id, is_placed))
+}
+
+pub fn forget_routine(id: Int) { @saved.change(it => it.playbook.forget(id)) }
+
+pub fn restore_routine(routine: Routine) { @saved.change(it => it.playbook.restore(routine)) }
 
 fn begin(errand: Errand) {
   @today.errand = errand

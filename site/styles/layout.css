@@ -78,3 +78,6 @@ button:not(.plain, .ghost, .link, .danger, [role=tab]) {
   i { display: none; font-style: normal }
   &:is(:hover, :focus-visible) i { display: inline }
 }
+
+/* Toasts keep clear of the timeline. */
+.toasts { --toasts-inset: 64px auto auto 32px }

@@ -7,13 +7,14 @@
 }
 
 .lanes { min-width: 1000px }
-.lane { display: grid; grid-template-columns: var(--label-width, 232px) 1fr; min-height: 34px }
+.lane { display: grid; grid-template-columns: var(--label-width, 264px) 1fr; min-height: 34px }
 .lane + .lane { border-top: 1px solid var(--crust) }
 
 .lane > :first-child {
   position: sticky;
   left: 0;
   z-index: 2;
+  min-width: 0;
   display: flex;
   align-items: center;
   justify-content: space-between;
@@ -72,8 +73,13 @@
 
 .advice { position: sticky; left: 0; padding: 9px 12px; border-top: 1px solid var(--crust); color: var(--soft-ink) }
 
-.routine .name { overflow: hidden; text-overflow: ellipsis; white-space: nowrap }
+.routine input { flex: none }
+.routine .icon { flex: none; width: 24px; min-width: 0; height: 28px; min-height: 0; padding: 0 }
+.unplaced :is(.name, .block) { opacity: 0.4 }
+.routine .name { flex: 1; margin-left: 7px; overflow: hidden; text-overflow: ellipsis; white-space: nowrap }
 .block { margin: 3px 0; overflow: hidden; border: 1.5px solid var(--ink); border-radius: 7px }
+.block { z-index: 1; cursor: grab; touch-action: none; user-select: none }
+.block:active { cursor: grabbing }
 .block .cell { margin: 0; border-radius: 0 }
 .block .idle { background: var(--pale-butter) }
 .block .done { background: #b5dcae }

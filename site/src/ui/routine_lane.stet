@@ -1,42 +1,79 @@
 // A routine's row of the timeline.
+import icons { Icon }
+import widgets/toasts
 import ../game
 import ../rules/clock
 import ../rules/routines { Routine }
-import ./symbols { StepCell }
-import ./timeline { Span, Track }
+import ./block { Block, Drag }
+import ./track { Span, Track }
+
+action forget(routine: Routine) {
+  overlap if running
+
+  game.forget_routine(routine.id)
+  if await toasts.show_with_button("Forgot “{routine.name}”.", "Undo") {
+    game.restore_routine(routine)
+  }
+}
 
 pub view RoutineLane(routine: Routine) {
-  <div class="lane routine">
-    <div><span class="name">{routine.name}</span></div>
+  var drag: Drag? = none
+
+  <div class="lane routine" class.unplaced={not routine.is_placed}>
+    <RoutineTools routine={routine}/>
     <Track>
-      if game.playbook.approach(routine) is :walk(minutes) and minutes > 0 {
-        <Span
-          class="approach"
-          start={routine.start - minutes}
-          minutes={minutes}
-          data-tip="Walking there"
-        ></Span>
+      if @drag is none {
+        if game.playbook.approach(routine) is :walk(minutes) and minutes > 0 {
+          <Span
+            class="approach"
+            start={routine.start - minutes}
+            minutes={minutes}
+            data-tip="Walking there"
+          ></Span>
+        }
+        <Remark routine={routine}/>
       }
-      <Block routine={routine}/>
-      <Remark routine={routine}/>
+      <Block routine={routine} drag={edit @drag}/>
     </Track>
   </div>
 }
 
-view Block(routine: Routine) {
-  live done = game.steps_done(routine)
-  live is_stopped = game.report_on(routine) is some(report) and report.is_stop()
+view RoutineTools(routine: Routine) {
+  live is_locked = game.is_under_way(routine)
 
-  <Span class="block" start={routine.start} minutes={routine.steps.size}>
-    for i, step in routine.steps key i {
-      <StepCell
-        step={step}
-        minute={routine.start + i}
-        class.done={i < @done}
-        class.failed={@is_stopped and i == @done}
-      />
-    }
-  </Span>
+  <div>
+    <input
+      type="checkbox"
+      aria-label="Run {routine.name}"
+      data-tip="Run this routine"
+      disabled={@is_locked}
+      checked={routine.is_placed}
+      on.change={game.place_routine(routine.id, checked)}
+    />
+    <span class="name" data-tip={routine.name}>{routine.name}</span>
+    <Tool
+      label="Start {routine.name} earlier"
+      symbol={icons.chevron_left}
+      disabled={@is_locked}
+      on.click={game.move_routine(routine.id, routine.start - 1)}
+    />
+    <Tool
+      label="Start {routine.name} later"
+      symbol={icons.chevron_right}
+      disabled={@is_locked}
+      on.click={game.move_routine(routine.id, routine.start + 1)}
+    />
+    <Tool
+      label="Forget {routine.name}"
+      symbol={icons.trash_2}
+      disabled={@is_locked}
+      on.click={forget(routine)}
+    />
+  </div>
+}
+
+view Tool(label: Str, symbol: icons.Drawing, ...button) {
+  <button class="ghost icon" aria-label={label} ...><Icon name={symbol}/></button>
 }
 
 // What went wrong today, or else what's bound to.

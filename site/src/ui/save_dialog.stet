@@ -1,6 +1,7 @@
 // Choosing a stretch of this morning to keep.
 import widgets/dialog
 import widgets/range_slider { Range }
+import widgets/toasts
 import ../game
 import ../rules/clock
 import ../rules/routines
@@ -23,6 +24,10 @@ pub view SaveDialog(on.close) {
       if @name.is_blank() { @usual_name } else { @name.trim() },
       @range.low,
       @range.high,
+    )
+    toasts.show(
+      "Saved for {clock.time(@range.low)} on later Tuesdays. Drag it to change the time.",
+      kind: :success,
     )
     on.close()
   }

@@ -7,6 +7,7 @@ import ../rules/clues
 import ../rules/memory { Sighting }
 import ./routine_lane { RoutineLane }
 import ./symbols { StepCell }
+import ./track { Span, Track }
 
 pub view Timeline(on.save) {
   <section class="timeline" aria-label="Timeline">
@@ -22,24 +23,6 @@ pub view Timeline(on.save) {
       </p>
     }
   </section>
-}
-
-// Covers some minutes of a lane's track.
-pub view Span(start: Int, minutes: Int = 1, children: view(), ...div) {
-  <div
-    style.grid-column-start={start - clock.waking + 1}
-    style.grid-column-end={start + minutes - clock.waking + 1}
-    ...
-  >
-    children()
-  </div>
-}
-
-pub view Track(children: view()) {
-  <div class="track">
-    if not game.now.is_over() { <Span class="playhead" start={game.now.minute}></Span> }
-    children()
-  </div>
 }
 
 view Ruler() {

@@ -1,0 +1,68 @@
+import test_tabs { BrowserTab, css }
+import ../player { choose, open_with_routines }
+
+with test_tabs
+
+fn start_of(tab: BrowserTab, name: Str) -> Text? {
+  tab.attribute("Start of {name}", "aria-valuetext")
+}
+
+test "a routine that's moved too late finds the rolls burnt" {
+  tab = open_with_routines([("Rolls", 14, 14)])
+  tab.click("Start Rolls later")
+  for _ in 0..2 { tab.press_in("Start of Rolls", "right") }
+
+  expect start_of(tab, "Rolls") == "8:17"
+  choose(tab, "Let it run")
+  expect tab.texts(css(".why")) == ["The rolls burnt at 8:17."]
+}
+
+test "a gap that's too short for the walk is marked" {
+  tab = open_with_routines([("Boiler", 12, 12)])
+  expect tab.count(css(".approach")) == 1
+  tab.click("Start Boiler earlier")
+  expect tab.texts(css(".remark")) == ["Needs 2 minutes to walk here."]
+  choose(tab, "Let it run")
+  expect tab.texts(css(".why"))
+    == ["You need to be in the boiler room, but you’re on the first landing."]
+}
+
+test "a block goes where it's dragged, unless the drag is called off" {
+  tab = open_with_routines([("Rolls", 14, 16)])
+  tab.drag("Start of Rolls", "Wait until 8:21")
+  expect start_of(tab, "Rolls") == "8:20"
+  tab.drag("Start of Rolls", "Wait until 8:39")
+  expect start_of(tab, "Rolls") == "8:37"
+
+  tab.point_at("Start of Rolls", 10.0, 10.0)
+  tab.pointer_down()
+  tab.point_at("Wait until 8:30", 10.0, 10.0)
+  expect start_of(tab, "Rolls") == "8:30"
+  tab.press("escape")
+  tab.pointer_up()
+  expect start_of(tab, "Rolls") == "8:37"
+}
+
+test "a routine that's under way stays put" {
+  tab = open_with_routines([("Chores", 10, 14)])
+  tab.click("Let it run")
+  tab.click("Pause")
+  tab.press_in("Start of Chores", "right")
+  expect start_of(tab, "Chores") == "8:10" and tab.is_disabled("Forget Chores")
+}
+
+test "a routine that's unticked is kept, but doesn't run" {
+  tab = open_with_routines([("Rolls", 14, 14)])
+  tab.click("Run Rolls")
+  tab.reload()
+  tab.click("Skip to 8:40")
+  expect tab.count(css(".rolls.burnt")) == 1 and tab.texts(css(".routine .name")) == ["Rolls"]
+}
+
+test "a double click forgets only one routine, and that can be undone" {
+  tab = open_with_routines([("Boiler", 12, 12), ("Rolls", 14, 14)])
+  tab.double_click("Forget Boiler")
+  expect tab.texts(css(".routine .name")) == ["Rolls"]
+  tab.click("Undo")
+  expect tab.texts(css(".routine .name")) == ["Boiler", "Rolls"]
+}
