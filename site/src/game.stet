@@ -10,7 +10,7 @@ import ./rules/routines { Routine }
 // What the player has asked for: to get to `goal`, and to let the clock run as far as `until`.
 data Errand { goal: Place? = none, until: Int = 0 }
 
-pub data Discovery { minute: Int, key clue: Clue }
+data Discovery { minute: Int, clue: Clue }
 
 data Today {
   day: Day = Day(),
@@ -30,10 +30,13 @@ pub live now = @lived.now()
 pub live cue = @today.day.cue(@plan)
 pub live fresh_stops = @today.day.fresh_stops()
 pub live is_running = @today.is_running
-pub live discoveries = @today.discoveries
 
 // The morning that has just ended is already counted among those lived.
 pub live tuesday_number = @knowledge.tuesdays_lived + (if @now.is_over() { 0 } else { 1 })
+
+pub fn clues_found_at(minute: Int) -> List<Clue> {
+  @today.discoveries.filter(it => it.minute == minute).map(it => it.clue)
+}
 
 pub fn report_on(routine: Routine) -> Report? { @today.day.report_on(routine) }
 

@@ -22,7 +22,7 @@ pub data Knowledge {
 pub data Memory { knowledge: Knowledge = Knowledge {}, playbook: Playbook = Playbook {} }
 Memory is Json
 
-pub fn witnessed(turn: Turn) -> List<Scene> {
+fn witnessed(turn: Turn) -> List<Scene> {
   turn.scenes.filter(scene => scene.place(turn.world) == turn.world.you)
 }
 

@@ -3,22 +3,18 @@ import icons { Icon }
 import ../art/people { Portrait }
 import ../game
 import ../rules/clock
-import ../rules/clues
-import ../words/narration { Line }
+import ../rules/clues { Clue }
+import ../words/narration { Entry, Line }
 import ./symbols { DeedIcon }
 
 pub view Diary() {
   <ol class="diary" aria-label="Diary" aria-live="polite">
     for turn in game.lived.turns.reversed() key turn.world.minute {
-      lines = narration.lines(turn)
-      if lines.is_empty() { continue }
+      entries = narration.entries(turn)
+      if entries.is_empty() { continue }
       <li>
-        <time>{clock.time(turn.world.minute)}</time>
-        for i, line in lines key i { <DiaryLine line={line}/> }
-        for found in game.discoveries.filter(it => it.minute == turn.world.minute) {
-          <p class="discovery">
-            <Icon name={icons.lightbulb}/><span><b>"Noted: "</b>{clues.note(found.clue)}</span>
-          </p>
+        for entry in entries {
+          <DiaryEntry entry={entry} news={game.clues_found_at(turn.world.minute)}/>
         }
       </li>
     }
@@ -34,6 +30,16 @@ pub view Diary() {
       </p>
     </li>
   </ol>
+}
+
+view DiaryEntry(entry: Entry, news: [Clue]) {
+  <time>{clock.time(entry.minute)}</time>
+  for i, line in entry.lines key i { <DiaryLine line={line}/> }
+  for clue in news.filter(it => entry.clues.has(it)) {
+    <p class="discovery">
+      <Icon name={icons.lightbulb}/><span><b>"Noted: "</b>{clues.note(clue)}</span>
+    </p>
+  }
 }
 
 view DiaryLine(line: Line) {

@@ -12,6 +12,15 @@ test "the diary has only noises for what happens elsewhere, with the latest firs
   expect tab.is_visible("Notebook · 0 of 17")
 }
 
+test "a deed is in the diary at the minute when it began, and its clue is noted once" {
+  tab = open_game()
+  choose(tab, "Go to the lobby")
+  idle_until(tab, "8:14")
+  tab.click("Talk to Madame")
+  expect tab.texts(css(".diary li:first-child time")) == ["8:15", "8:14"]
+  expect tab.count(css(".discovery")) == 1
+}
+
 test "a discovery stops the clock, and goes in the notebook" {
   tab = open_game()
   choose(tab, "Go to the boiler room")

@@ -1,8 +1,11 @@
 // What the diary says about each minute.
+import ../rules/clues { Clue }
 import ../rules/deeds { Deed }
+import ../rules/memory
 import ../rules/morning { Turn }
 import ../rules/residents { Resident }
 import ../rules/scenes { Scene }
+import ../rules/world { World }
 
 table deed_text(deed: Deed) -> Str? {
   :walk or :wait   => none
@@ -62,27 +65,44 @@ table scene_text(scene: Scene) -> Str {
 
 pub type Line = did(deed: Deed, text: Text) | saw(star: Resident, text: Text) | heard(text: Text)
 
-pub fn lines(turn: Turn) -> List<Line> {
-  var told = List<Line>()
+pub data Entry { key minute: Int, lines: List<Line>, clues: List<Clue> }
+
+// A deed is entered at the minute when it began, as on the timeline, and what follows it at the
+// next. The later entry comes first.
+pub fn entries(turn: Turn) -> List<Entry> {
+  [scenes_entry(turn), deed_entry(turn)].filter_map(entry => entry)
+}
+
+fn deed_entry(turn: Turn) -> Entry? {
   deed = turn.step.deed
-  if deed_text(deed) is some(text) {
-    told.push(
-      if deeds.occasion(deed) is some(:with_resident(other)) {
-        :saw(other, text)
-      } else {
-        :did(deed, text)
-      }
-    )
+  text = try deed_text(deed)
+  line: Line = if deeds.occasion(deed) is some(:with_resident(other)) {
+    :saw(other, text)
+  } else {
+    :did(deed, text)
   }
 
-  for scene in turn.scenes {
-    place = scene.place(turn.world)
-    if place == turn.world.you {
-      told.push(:saw(scene.star, scene_text(scene)))
-    } else {
-      told.push(:heard("“{scene.noise}” from {place.phrase}."))
-    }
+  Entry {
+    minute: turn.minute(),
+    lines: [line],
+    clues: if deed.lesson is some(clue) { [clue] } else { [] },
   }
+}
 
-  told
+fn scenes_entry(turn: Turn) -> Entry? {
+  if turn.scenes.is_empty() { return none }
+  Entry {
+    minute: turn.world.minute,
+    lines: turn.scenes.map(scene => scene_line(scene, turn.world)),
+    clues: memory.clues_in(turn).filter(clue => turn.step.deed.lesson != clue),
+  }
+}
+
+fn scene_line(scene: Scene, now: World) -> Line {
+  place = scene.place(now)
+  if place == now.you {
+    :saw(scene.star, scene_text(scene))
+  } else {
+    :heard("“{scene.noise}” from {place.phrase}.")
+  }
 }
