@@ -5,6 +5,7 @@
 @import "./styles/timeline.css";
 @import "./styles/ending.css";
 @import "./styles/dialogs.css";
+@import "./styles/theatre.css";
 
 @palette { color: #b4452f; gray: warm }
 

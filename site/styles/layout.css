@@ -3,7 +3,9 @@
   display: grid;
   grid-template-columns: minmax(0, max(660px, (100dvh - 310px) * 1.6)) minmax(340px, 440px);
   justify-content: center;
+  align-content: start;
   gap: 12px;
+  min-height: 100dvh;
   padding: 0 18px 18px;
 }
 

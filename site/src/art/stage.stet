@@ -10,7 +10,7 @@ import ./people
 
 const walk_ms = 460.0
 
-pub view Stage(lived: Morning) {
+pub view Stage(lived: Morning, has_spotlight: Bool = false) {
   live now = lived.now()
   live before = lived.a_minute_ago()
 
@@ -64,6 +64,7 @@ pub view Stage(lived: Morning) {
       to={geometry.your_spot(@now)}
       share={@share}
     >
+      if has_spotlight { <Spotlight/> }
       <people.You/>
       <path class="marker" d="M-6-96h12l-6 8z" fill="#ffc933"/>
     </Walker>
@@ -80,6 +81,15 @@ view Walker(name: Str, from: Spot, to: Spot, share: F64, children: view()) {
   <g data-who={name} transform="translate({@point.x.to_fixed(0)} {@point.y.to_fixed(0)})">
     <g class.walking={from != to and share < 1.0}>children()</g>
   </g>
+}
+
+// This darkens all of the picture but a circle round its origin.
+view Spotlight() {
+  <radialGradient id="spotlight" gradientUnits="userSpaceOnUse" cx="0" cy="-44" r="150">
+    <stop offset="0.6" stop-color="#24141c" stop-opacity="0"/>
+    <stop offset="1" stop-color="#24141c" stop-opacity="0.5"/>
+  </radialGradient>
+  <circle r="1200" fill="url(#spotlight)" stroke="none"/>
 }
 
 view LadderProp(now: World, before: World, share: F64) {

@@ -5,10 +5,19 @@ import ../game
 import ../rules/world { World }
 import ../words/verdict
 
-pub view Ending() {
+pub view Ending(on.bow) {
   <Landing now={game.now}>
     <p>{verdict.reason(game.now)}</p>
-    <button class="primary" autofocus on.click={game.wake()}>
+    if game.now.is_won() {
+      <button class="primary" autofocus on.click={on.bow()}>
+        <Icon name={icons.drama}/>"Take a bow"
+      </button>
+    }
+    <button
+      class.primary={not game.now.is_won()}
+      autofocus={not game.now.is_won()}
+      on.click={game.wake()}
+    >
       <Icon name={icons.alarm_clock}/>"Wake up again"
     </button>
   </Landing>

@@ -1,0 +1,67 @@
+// The winning morning, played again from its steps, with the curtains up.
+import ../art/stage { Stage }
+import ../rules/clock
+import ../rules/deeds { Step }
+import ../rules/morning
+import ../words/retelling
+import ./ending { Landing }
+
+const bar = 1200ms
+
+pub view Performance(winning_steps: List<Step>, on.close) {
+  // This is a copy, so that a win in another tab can't change the show halfway through.
+  var steps = winning_steps
+  var played = 0
+  live lived = morning.replay(@steps[..@played])
+  live beats = retelling.beats(@lived)
+
+  task perform {
+    run while @played < @steps.size
+
+    await sleep(bar * 2)
+    loop {
+      told = @beats.size
+      @played += 1
+
+      // A minute that has something to read is held for a second bar.
+      for _ in 0..(if @beats.size > told { 2 } else { 1 }) { await sleep(bar) }
+    }
+  }
+
+  <main class="light game theatre">
+    <header class="top">
+      <h1>"One Effortless " <em>"Tuesday"</em></h1>
+      <div class="controls">
+        <p class="clock"><strong>{clock.time(@lived.now().minute)}</strong></p>
+        <button disabled={@played == @steps.size} on.click={@played = @steps.size}>
+          "Skip to the toast"
+        </button>
+        <button autofocus on.click={on.close()}>"Leave"</button>
+      </div>
+    </header>
+    <div class="stage">
+      <Stage lived={@lived} has_spotlight={@lived.now().minute < 37}/>
+      <div class="curtains" class.drawn={@played == 0}></div>
+      if @lived.now().is_over() {
+        <Landing now={@lived.now()}>
+          <p>
+            "Madame’s parcel turns out to be marmalade, and she has nobody to share it with. Then, for the first time, it’s 8:41. Tomorrow is Wednesday."
+          </p>
+          <button class="primary" on.click={@played = 0}>"Encore"</button>
+        </Landing>
+      }
+    </div>
+    <aside class="side-panel">
+      <ol class="programme" aria-label="The retelling" aria-live="polite" follow={@played}>
+        <li>
+          <time>{clock.time(clock.waking)}</time><span>"You wake, as if for the first time."</span>
+        </li>
+        for i, beat in @beats key i {
+          <li class.yours={beat.is_yours}>
+            <time>{clock.time(beat.minute)}</time><span>{beat.text}</span>
+          </li>
+        }
+      </ol>
+    </aside>
+  </main>
+}

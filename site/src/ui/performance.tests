@@ -1,0 +1,44 @@
+import test_tabs { BrowserTab, css, wait }
+import ../player { choose, open_with_routines, time }
+
+with test_tabs
+
+fn win_hands_off() -> BrowserTab {
+  tab = open_with_routines([
+    ("Boiler", 12, 12), ("Shoe", 14, 18), ("Clock", 20, 23), ("Door", 26, 26), ("Tea", 28, 33),
+  ])
+  expect not tab.is_visible("Your winning morning")
+  choose(tab, "Let it run")
+  tab
+}
+
+test "five routines win the morning by themselves, and it's retold" {
+  set_time_limit(120s)
+  tab = win_hands_off()
+  wait(3s)
+  expect tab.is_visible("Butter side up!") and tab.count(css(".fall .butter")) > 0
+  tab.click("Take a bow")
+  wait(5s)
+  expect tab.texts(css(".yours span"))
+    == ["You drift down to the boiler room and wake the boiler with one tap of a slipper."]
+  wait(70s)
+  expect tab.texts(css(".yours time"))
+    == ["8:12", "8:14", "8:16", "8:18", "8:20", "8:22", "8:23", "8:26", "8:28", "8:31", "8:33"]
+  tab.click("Encore")
+  wait(3s)
+  expect time(tab) == "8:11"
+}
+
+test "the performance can be seen on a later Tuesday, which waits meanwhile" {
+  set_time_limit(120s)
+  tab = win_hands_off()
+  tab.reload()
+  tab.click("Let it run")
+  tab.click("Your winning morning")
+  wait(10s)
+  tab.click("Skip to the toast")
+  wait(10s)
+  expect tab.is_visible("Butter side up!")
+  tab.click("Leave")
+  expect time(tab) == "8:11" and tab.is_visible("Tuesday no. 10")
+}
