@@ -1,11 +1,14 @@
 import icons { Icon }
+import widgets/dialog
+import widgets/shortcuts
 import widgets/toasts
 import widgets/tooltips
 import ./art/stage { Stage }
 import ./art/toast { Slice }
 import ./game
-import ./ui/controls { Controls }
+import ./ui/controls { Controls, Shortcut }
 import ./ui/ending { Ending }
+import ./ui/help { Help, Welcome }
 import ./ui/performance { Performance }
 import ./ui/rooms { RoomButtons }
 import ./ui/save_dialog { SaveDialog }
@@ -13,13 +16,22 @@ import ./ui/side_panel { SidePanel }
 import ./ui/timeline { Timeline }
 
 // The clock stands still for each of these.
-type Interlude = saving | performance
+type Interlude = welcome | help | saving | performance
 
-var interlude: Interlude? = none
+var interlude: Interlude? = if game.is_new_player { :welcome } else { none }
 
 fn open(chosen: Interlude) {
   game.pause()
   @interlude = chosen
+}
+
+fn run(shortcut: Shortcut) {
+  match shortcut {
+    :wait => if game.cue is none { game.act(:wait) }
+    :play => controls.play_or_pause()
+    :save => if not game.lived.turns.is_empty() { open(:saving) }
+    :help => open(:help)
+  }
 }
 
 view Page() {
@@ -31,7 +43,12 @@ view Page() {
 }
 
 view Game() {
-  <main class="light game">
+  var keys = shortcuts.Listener()
+
+  <main
+    class="light game"
+    on.keydown={if @keys.press(event, controls.commands) is some(shortcut) { run(shortcut) }}
+  >
     <TopBar/>
     <div class="stage">
       <Stage lived={game.lived}/>
@@ -39,7 +56,13 @@ view Game() {
     </div>
     <SidePanel/>
     <Timeline on.save={open(:saving)}/>
-    if @interlude == :saving { <SaveDialog on.close={@interlude = none}/> }
+    match @interlude {
+      some(:welcome) => <Welcome on.close={@interlude = none}/>
+      some(:help) => <Help on.close={@interlude = none}/>
+      some(:saving) => <SaveDialog on.close={@interlude = none}/>
+      else => {}
+    }
+    <dialog.ConfirmDialog/>
     <toasts.ToastList/>
     <tooltips.Tooltips/>
   </main>
@@ -51,6 +74,9 @@ view TopBar() {
       <Slice is_butter_up={true}/>
     </svg>
     <h1>"Butter Side Up " <em>"Tuesday"</em></h1>
+    <button class="ghost icon" aria-label="Help" data-tip="How to play" on.click={open(:help)}>
+      <Icon name={icons.circle_question_mark}/>
+    </button>
     if not game.knowledge.winning_steps.is_empty() {
       <button
         class="ghost icon"

@@ -22,6 +22,7 @@ data Today {
 live saved = storage.slot("butter-side-up", Memory {})
 var today = Today {}
 
+pub live is_new_player = @saved.value == Memory {}
 pub live knowledge = @saved.value.knowledge
 pub live playbook = @saved.value.playbook
 pub live plan = @playbook.plan()
@@ -47,6 +48,11 @@ pub fn steps_done(routine: Routine) -> Int { @today.day.steps_done(routine) }
 pub fn explain(report: Report) -> Text { @today.day.explain(report) }
 
 pub fn wake() { @today = Today {} }
+
+pub fn forget_everything() {
+  @saved.set(Memory {})
+  wake()
+}
 
 pub fn act(deed: Deed) {
   @today.errand = Errand {}

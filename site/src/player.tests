@@ -8,6 +8,7 @@ import ./rules/scripts
 pub fn open_game() -> BrowserTab {
   tab = open_tab("/")
   tab.set_frame_rate(4)
+  if tab.is_visible("Wake up") { tab.click("Wake up") }
   tab
 }
 

@@ -7,3 +7,11 @@ dialog h2 { font-size: 1.6rem }
 .strip { display: flex; height: 40px }
 .strip svg { max-width: 100% }
 .strip .unchosen { opacity: 0.3 }
+
+dialog.help { display: grid; gap: 18px }
+dialog.help > * { margin: 0 }
+.premise { display: grid; grid-template-columns: 1fr 1fr; align-items: center; gap: 20px }
+.premise p { margin-top: 8px; font: 1.1rem/1.35 var(--font-heading) }
+.help ul { display: grid; gap: 10px; padding: 0 }
+.help li { display: flex; gap: 12px; margin: 0 }
+.help li > svg { flex: none; width: 2.2rem; height: 2.2rem; padding: 8px; border-radius: 50%; background: var(--pale-butter) }

@@ -1,4 +1,5 @@
-import test_tabs { BrowserTab, css, open_tab, wait }
+import test_tabs { BrowserTab, css, wait }
+import ../player { open_game }
 
 with test_tabs
 
@@ -7,7 +8,7 @@ fn position(tab: BrowserTab, who: Str) -> Text? {
 }
 
 test "the picture follows the morning" {
-  tab = open_tab("/")
+  tab = open_game()
   expect tab.attribute(css(".minute-hand"), "transform") == "rotate(60)"
   expect position(tab, "gus") == "translate(384 522)"
     and position(tab, "ladder") == "translate(384 572)"

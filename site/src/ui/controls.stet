@@ -1,7 +1,17 @@
 // The clock, and the buttons that move it.
 import icons { Icon }
+import widgets/shortcuts { Command }
 import ../game
 import ../rules/clock
+
+pub type Shortcut = wait | play | save | help
+
+pub const commands: List<Command<Shortcut>> = [
+  Command { id: Shortcut.wait, label: "Wait a minute", keys: "w" },
+  Command { id: Shortcut.play, label: "Let it run, or pause", keys: "p" },
+  Command { id: Shortcut.save, label: "Save a routine", keys: "s" },
+  Command { id: Shortcut.help, label: "Show this help", keys: "?" },
+]
 
 pub view Controls() {
   <div class="controls">
@@ -24,6 +34,6 @@ pub view Controls() {
   </div>
 }
 
-fn play_or_pause() {
+pub fn play_or_pause() {
   if game.is_running { game.pause() } else { game.wait_until(clock.landing) }
 }

@@ -1,0 +1,40 @@
+import test_tabs { css, open_tab }
+import ../player { open_game, open_with_routines, time }
+
+with test_tabs
+
+test "only a new player is welcomed" {
+  tab = open_tab("/")
+  expect tab.is_visible("It’s always Tuesday.")
+  tab.click("Wake up")
+  tab.click("Skip to 8:40")
+  tab.reload()
+  expect not tab.is_visible("It’s always Tuesday.")
+}
+
+test "starting afresh asks first, and then forgets it all" {
+  tab = open_with_routines([("Rolls", 14, 14)])
+  tab.click("Wait a minute")
+  tab.click("Help")
+  tab.click("Start afresh…")
+  tab.click("Cancel")
+  expect tab.count(css(".routine")) == 1
+  tab.click("Start afresh…")
+  tab.click("Forget it all")
+  expect tab.count(css(".routine")) == 0 and time(tab) == "8:10"
+  expect tab.is_visible("Tuesday no. 1") and tab.is_visible("Notebook · 0 of 17")
+}
+
+test "the keys work the clock, but not from a dialog or after 8:40" {
+  tab = open_game()
+  tab.press("s")
+  expect tab.count(css("dialog")) == 0
+  for key in ["w", "p", "p", "s", "w"] { tab.press(key) }
+
+  expect time(tab) == "8:12" and tab.count(css("dialog")) == 1
+  tab.click("Cancel")
+  tab.click("Skip to 8:40")
+  for key in ["w", "p"] { tab.press(key) }
+
+  expect time(tab) == "8:40" and tab.is_visible("Tuesday no. 1")
+}
