@@ -6,6 +6,7 @@
 @import "./styles/ending.css";
 @import "./styles/dialogs.css";
 @import "./styles/theatre.css";
+@import "./styles/narrow.css";
 
 @palette { color: #b4452f; gray: warm }
 

@@ -50,3 +50,12 @@ test "a double click makes one mug of tea, which goes cold" {
   idle_until(tab, "8:22")
   expect tab.texts(css(".carried-things b")) == ["cold tea"]
 }
+
+test "the page fits a phone" {
+  tab = player.open_with_routines([("A routine with a name as long as can be", 12, 33)])
+  tab.resize(360, 740)
+  expect not tab.overflows_horizontally(css("html"))
+  tab.click("Skip to 8:40")
+  tab.click("Take a bow")
+  expect not tab.overflows_horizontally(css("html"))
+}

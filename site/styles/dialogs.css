@@ -1,4 +1,4 @@
-dialog { width: min(40rem, 100vw - 24px); max-width: none; border: 1.5px solid var(--ink); background: var(--paper); color: var(--ink) }
+dialog { width: min(40rem, 100vw - 24px); max-width: none; margin: auto; border: 1.5px solid var(--ink); background: var(--paper); color: var(--ink) }
 dialog h2 { font-size: 1.6rem }
 
 .save form { max-width: none }

@@ -78,7 +78,7 @@
 .unplaced :is(.name, .block) { opacity: 0.4 }
 .routine .name { flex: 1; margin-left: 7px; overflow: hidden; text-overflow: ellipsis; white-space: nowrap }
 .block { margin: 3px 0; overflow: hidden; border: 1.5px solid var(--ink); border-radius: 7px }
-.block { z-index: 1; cursor: grab; touch-action: none; user-select: none }
+.block { z-index: 1; cursor: grab; touch-action: pan-y; user-select: none }
 .block:active { cursor: grabbing }
 .block .cell { margin: 0; border-radius: 0 }
 .block .idle { background: var(--pale-butter) }

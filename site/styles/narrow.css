@@ -1,0 +1,32 @@
+@media (width < 900px) {
+  .game, .game.theatre { grid-template-columns: minmax(0, 1fr); padding: 0 8px 12px }
+  .side-panel { height: 22rem }
+  .top { flex-wrap: wrap; row-gap: 2px }
+  .top h1 { font-size: 1.35rem }
+  .logo { width: 1.8rem }
+}
+
+@media (width < 600px) {
+  .top h1 { margin-right: auto }
+  .controls { width: 100% }
+  .clock { flex-direction: row-reverse; margin-right: auto }
+  .play { min-width: 3.6rem }
+
+  /* The buttons keep their words for screen readers. */
+  .controls button span { position: absolute; width: 1px; overflow: hidden; clip-path: inset(50%) }
+
+  .stage .room span { padding: 0 3px }
+
+  .ending { padding: 8px }
+  .ending section { grid-template-columns: 1fr 1fr; gap: 10px; padding: 8px }
+  .ending section > div { gap: 6px }
+  .ending h2 { font-size: 1.15rem }
+  .ending p { font-size: 0.85rem }
+
+  .timeline { --label-width: 150px }
+  .lane > :first-child { flex-wrap: wrap; padding: 3px 6px }
+  .routine .name { flex-basis: 100px }
+  .routine .icon { width: 40px }
+
+  .premise { grid-template-columns: 1fr; gap: 12px }
+}
