@@ -3,10 +3,20 @@ import ../art/stage { Stage }
 import ../rules/clock
 import ../rules/deeds { Step }
 import ../rules/morning
+import ../waltz
 import ../words/retelling
 import ./ending { Landing }
 
-const bar = 1200ms
+var has_music = true
+var bars_played = 0
+
+fn hold(bars: Int) {
+  for _ in 0..bars {
+    if @has_music { waltz.play_bar(@bars_played) }
+    @bars_played += 1
+    await sleep(waltz.bar_length)
+  }
+}
 
 pub view Performance(winning_steps: List<Step>, on.close) {
   // This is a copy, so that a win in another tab can't change the show halfway through.
@@ -18,14 +28,18 @@ pub view Performance(winning_steps: List<Step>, on.close) {
   task perform {
     run while @played < @steps.size
 
-    await sleep(bar * 2)
+    @bars_played = 0
+    await hold(2)
     loop {
       told = @beats.size
       @played += 1
+      if @played == @steps.size { break }
 
       // A minute that has something to read is held for a second bar.
-      for _ in 0..(if @beats.size > told { 2 } else { 1 }) { await sleep(bar) }
+      await hold(if @beats.size > told { 2 } else { 1 })
     }
+
+    if @has_music { waltz.play_ending() }
   }
 
   <main class="light game theatre">
@@ -33,6 +47,7 @@ pub view Performance(winning_steps: List<Step>, on.close) {
       <h1>"One Effortless " <em>"Tuesday"</em></h1>
       <div class="controls">
         <p class="clock"><strong>{clock.time(@lived.now().minute)}</strong></p>
+        <label><input type="checkbox" role="switch" checked={edit @has_music}/>"Music"</label>
         <button disabled={@played == @steps.size} on.click={@played = @steps.size}>
           "Skip to the toast"
         </button>

@@ -35,6 +35,8 @@ test "the performance can be seen on a later Tuesday, which waits meanwhile" {
   tab.reload()
   tab.click("Let it run")
   tab.click("Your winning morning")
+  tab.click("Music")
+  expect not tab.is_checked("Music")
   wait(10s)
   tab.click("Skip to the toast")
   wait(10s)
