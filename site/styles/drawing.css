@@ -18,6 +18,7 @@ svg.drawing .sign { fill: #3b2a2a; stroke: none; font-weight: 700; text-anchor: 
 .noise.loud path { fill: #c63d2f }
 svg.drawing .noise.loud .sign { fill: #fff }
 
+.marker { color: var(--ink); font-size: 20px }
 .roof-door { transform-origin: 520px 0; transition: transform 0.08s }
 .roof-door.open { transform: scaleX(-0.8) skewY(7deg); transition-duration: 0.6s }
 .ladder { transition: rotate 0.3s }

@@ -2,6 +2,7 @@
 import ../rules/residents { Resident }
 import ../rules/world { World }
 import ./flats
+import ./toast { Slice }
 
 const your_skin: Literal = "#dba578"
 
@@ -131,7 +132,10 @@ view Clothes(resident: Resident, now: World) {
       <path d="M0-37h0M0-31h0M0-25h0" stroke-width="2.5"/>
       <path d="M-6-47v7l12-7v7z" fill="#d9534a" stroke-width="1"/>
       if now.minute == 38 {
-        <rect x="-29" y="-37" width="15" height="13" rx="4" fill="#ffd95e" stroke="#a8632a"/>
+        <g transform="translate(-21 -31) scale(0.5)"><Slice is_butter_up={true}/></g>
+      }
+      if now.minute == 39 {
+        <g transform="translate(-32 -68) rotate(-35) scale(0.6)"><Slice is_butter_up={true}/></g>
       }
     }
     :madame => {

@@ -1,4 +1,5 @@
 // The building at one minute of a morning, with everyone walking in from the minute before.
+import ../rules/deeds { Deed }
 import ../rules/morning { Morning }
 import ../rules/places { Place }
 import ../rules/residents { Resident }
@@ -7,6 +8,7 @@ import ../rules/world { World }
 import ./building { Building }
 import ./geometry { Point, Spot }
 import ./people
+import ./symbols { DeedIcon }
 
 const walk_ms = 460.0
 
@@ -66,7 +68,7 @@ pub view Stage(lived: Morning, has_spotlight: Bool = false) {
     >
       if has_spotlight { <Spotlight/> }
       <people.You/>
-      <path class="marker" d="M-6-96h12l-6 8z" fill="#ffc933"/>
+      <Marker deed={lived.turns.last()?.step.deed else :wait}/>
     </Walker>
     <Smoke now={@now}/>
     if lived.turns.last() is some(turn) {
@@ -80,6 +82,17 @@ view Walker(name: Str, from: Spot, to: Spot, share: F64, children: view()) {
 
   <g data-who={name} transform="translate({@point.x.to_fixed(0)} {@point.y.to_fixed(0)})">
     <g class.walking={from != to and share < 1.0}>children()</g>
+  </g>
+}
+
+// This points you out, and shows what you've just done.
+view Marker(deed: Deed) {
+  <g class="marker" fill="#ffc933">
+    <path d="M-6-96h12l-6 8z"/>
+    if not deed.is_idle() {
+      <circle cy="-109" r="16"/>
+      <g transform="translate(-10 -119)"><DeedIcon deed={deed}/></g>
+    }
   </g>
 }
 

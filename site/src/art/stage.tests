@@ -25,3 +25,11 @@ test "the picture follows the morning" {
   expect tab.texts(css(".noise")) == ["Post!", "SLAM!"]
   expect tab.count(css(".roof-door.open")) == 0 and tab.count(css("[data-who=dot]")) == 1
 }
+
+test "what you've just done shows over your head" {
+  tab = open_game()
+  tab.click("Make tea")
+  expect tab.count(css(".marker svg")) == 1
+  tab.click("Wait a minute")
+  expect tab.count(css(".marker svg")) == 0
+}

@@ -1,8 +1,8 @@
 // A routine's steps on the timeline, which are moved by dragging or by the arrow keys.
+import ../art/symbols { StepCell }
 import ../game
 import ../rules/clock
 import ../rules/routines { Routine }
-import ./symbols { StepCell }
 import ./track { Span }
 
 // Where the pointer took hold of a block, and the start that it has been pulled to.

@@ -1,11 +1,11 @@
 // What you've done, seen and heard this morning, with the latest first.
 import icons { Icon }
 import ../art/people { Portrait }
+import ../art/symbols { DeedIcon }
 import ../game
 import ../rules/clock
 import ../rules/clues { Clue }
 import ../words/narration { Entry, Line }
-import ./symbols { DeedIcon }
 
 pub view Diary() {
   <ol class="diary" aria-label="Diary" aria-live="polite">

@@ -1,10 +1,10 @@
 // Where you are, what you're carrying, and what you could do with this minute.
 import ../art/people { Portrait }
+import ../art/symbols { DeedIcon }
 import ../game
 import ../rules/deeds { Deed, Step }
 import ../rules/residents
 import ./autopilot { Autopilot }
-import ./symbols { DeedIcon }
 
 pub view Here() {
   live ideas = game.knowledge.ideas(game.now)

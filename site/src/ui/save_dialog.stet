@@ -2,11 +2,11 @@
 import widgets/dialog
 import widgets/range_slider { Range }
 import widgets/toasts
+import ../art/symbols { DeedIcon, StepCell }
 import ../game
 import ../rules/clock
 import ../rules/routines
 import ../rules/suggestion
-import ./symbols { DeedIcon, StepCell }
 
 fn suggested_range() -> Range {
   (low, high) = suggestion.stretch(game.lived, game.plan)

@@ -1,12 +1,12 @@
 // The morning from left to right, with a column for each minute.
 import icons { Icon }
 import ../art/people { Portrait }
+import ../art/symbols { StepCell }
 import ../game
 import ../rules/clock
 import ../rules/clues
 import ../rules/memory { Sighting }
 import ./routine_lane { RoutineLane }
-import ./symbols { StepCell }
 import ./track { Span, Track }
 
 pub view Timeline(on.save) {

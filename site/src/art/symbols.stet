@@ -1,3 +1,4 @@
+// The icon that stands for each deed.
 import icons { Icon }
 import ../rules/clock
 import ../rules/deeds { Deed, Step }
