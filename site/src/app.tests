@@ -59,3 +59,52 @@ test "the page fits a phone" {
   tab.click("Take a bow")
   expect not tab.overflows_horizontally(css("html"))
 }
+
+test "a new player can learn enough on one Tuesday to win by hand on the next" {
+  set_time_limit(120s)
+  tab = open_game()
+  tab.click("Notebook · 0 of 17")
+  expect not tab.is_visible("How does it all fit?")
+  learning = [
+    "Go to Mr Pell’s kitchen",
+    "Warn Mr Pell",
+    "Go to the lobby",
+    "Talk to Gus",
+    "Go to the boiler room",
+    "Let it run",
+    "Go to the first landing",
+    "Let it run",
+    "Notebook · 4 of 17",
+    "Hint: How does it all fit?",
+    "Skip to 8:40",
+    "Wake up again",
+  ]
+  winning = [
+    "Go to the boiler room",
+    "Kick the boiler",
+    "Go to the bakery",
+    "Rescue the rolls",
+    "Go to the first landing",
+    "Swap a roll for the shoe",
+    "Go to Juno’s room",
+    "Give Juno her shoe",
+    "Go to the lobby",
+    "Take the ladder",
+    "Go to Mr Pell’s kitchen",
+    "Stand the ladder up",
+    "Put the clock back",
+    "Go to the roof",
+    "Shut the roof door",
+    "Go to your flat",
+    "Make tea",
+    "Go to the boiler room",
+    "Trade tea for the ladder",
+    "Go to Mr Pell’s kitchen",
+    "Stand the ladder up",
+    "Let it run",
+  ]
+  for target in learning { choose(tab, target) }
+  for target in winning { choose(tab, target) }
+
+  expect tab.is_visible("Take a bow") and tab.is_visible("Tuesday no. 2")
+}

@@ -51,7 +51,7 @@ pub table note(clue: Clue) -> Str {
 
 pub table hint(clue: Clue) -> Str {
   :dog_jogs         => "Be in Mr Pell’s kitchen at 8:39, on a noisy morning."
-  :pigeon_jogs      => "Visit the Colonel on the roof, or watch the kitchen on a morning when Biscuit sleeps."
+  :pigeon_jogs      => "Visit the Colonel on the roof, or watch the kitchen on a morning when Biscuit stays calm."
   :juno_feeds       => "Ask Juno what she’s looking for."
   :shoe_under_dog   => "Juno gives up the search at 8:33. Meet her on the first landing."
   :dog_hates_noise  => "Say hello to Biscuit, on the first landing."
@@ -64,7 +64,10 @@ pub table hint(clue: Clue) -> Str {
   :juno_leaves_door => "Once Juno has her shoe, follow her, and stay until she’s gone."
   :half_turn        => "Someone in this building has studied the matter. Look round Juno’s room."
   :pell_is_proud    => "Try warning Mr Pell."
-  :pell_listens     => "Wait on the top landing when Madame’s bath begins. That’s 8:29, if you leave the boiler alone."
+  :pell_listens     => "Be on the top landing two minutes into Madame’s bath. That’s 8:31, if you leave the boiler alone."
   :gus_hunts        => "Take the ladder while Gus is away, stand it in the kitchen, and wait there."
   :gus_loves_tea    => "Have a word with Gus."
 }
+
+// This is the last hint, for someone who has all the pieces.
+pub const running_order = "Start with the boiler and the rolls, and go straight on to Biscuit and Juno. Have the ladder in the kitchen while Mr Pell is out. Then see to the roof door, and make tea on your way down to Gus."

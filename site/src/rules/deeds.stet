@@ -11,7 +11,7 @@ pub table Deed    | label: Str                 | idea: Clue?     | lesson: Clue?
   warn_pell       | "Warn Mr Pell"             | none            | :pell_is_proud
   ask_madame      | "Talk to Madame"           | none            | :late_bath
   ask_gus         | "Talk to Gus"              | none            | :gus_loves_tea
-  ask_baker       | "Talk to Mrs Okoro"        | none            | none
+  ask_baker       | "Talk to Mrs Okoro"        | none            | :rolls_burn
   ask_juno        | "Talk to Juno"             | none            | :juno_feeds
   pat_dog         | "Pat Biscuit"              | none            | :dog_hates_noise
   salute_pigeon   | "Salute the Colonel"       | none            | :pigeon_jogs

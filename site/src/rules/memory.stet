@@ -62,11 +62,14 @@ pub fn Knowledge.next_lead(self, question: Question) -> Clue? {
   question.clues().first_where(clue => not @clues.has(clue))
 }
 
+pub fn Knowledge.can_think_of(self, deed: Deed) -> Bool {
+  if deed.idea is some(clue) { @clues.has(clue) } else { true }
+}
+
 // The deeds that would occur to the player here. Knowledge decides only this, and never what a deed
 // does, so it can't make the same steps turn out differently.
 pub fn Knowledge.ideas(self, now: World) -> List<Deed> {
   Deed.all.filter(deed => {
-    is_known = if deed.idea is some(clue) { @clues.has(clue) } else { true }
-    is_known and deeds.occasion(deed) is some(need) and need.holds(now)
+    @can_think_of(deed) and deeds.occasion(deed) is some(need) and need.holds(now)
   })
 }

@@ -17,7 +17,7 @@ pub view Welcome(on.close) {
       <div>
         <h2>"It’s always Tuesday."</h2>
         <p>
-          "At 8:40 a door has slammed, a dog has bolted, and Mr Pell’s toast lands butter side down. Then you wake up, and it’s 8:10."
+          "A door slams. A dog bolts. At 8:40, Mr Pell’s toast lands butter side down. Then you wake up, and it’s 8:10."
         </p>
         <p><b>"Make it land butter side up."</b></p>
       </div>

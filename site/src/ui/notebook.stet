@@ -1,6 +1,9 @@
 // What you've found out, under the question that it answers.
 import ../game
-import ../rules/clues { Clue, Question }
+import ../rules/clues { Question }
+import ../rules/deeds { Deed }
+
+const last_question = "How does it all fit?"
 
 pub view Notebook() {
   <div class="notebook">
@@ -11,15 +14,23 @@ pub view Notebook() {
         <ul>
           for clue in known { <li><b>"{clue.title}. "</b>{clues.note(clue)}</li> }
         </ul>
-        if game.knowledge.next_lead(question) is some(lead) { <Hint key={lead.name} lead={lead}/> }
+        if game.knowledge.next_lead(question) is some(lead) {
+          <Hint key={lead.name} question={question.text} text={clues.hint(lead)}/>
+        }
+      </section>
+    }
+    if Deed.all.all(deed => game.knowledge.can_think_of(deed)) {
+      <section>
+        <h3>{last_question}</h3>
+        <Hint question={last_question} text={clues.running_order}/>
       </section>
     }
   </div>
 }
 
-view Hint(lead: Clue) {
+view Hint(question: Str, text: Str) {
   <details>
-    <summary aria-label="Hint: {lead.question.text}">"Hint"</summary>
-    <p>{clues.hint(lead)}</p>
+    <summary aria-label="Hint: {question}">"Hint"</summary>
+    <p>{text}</p>
   </details>
 }

@@ -9,13 +9,13 @@ import ../rules/world { World }
 
 table deed_text(deed: Deed) -> Str? {
   :walk or :wait   => none
-  :warn_pell       => "“Drop it? I have never dropped anything, and that clock has never been wrong. If it were, I’d be up there at once, toast and all. Had I a ladder.”"
+  :warn_pell       => "“Drop it? I have never dropped anything, and my kitchen clock has never been wrong. If it were, I’d be up the nearest ladder at once, toast and all.”"
   :ask_madame      => "“First the bath, then the post. I am never seen before the bath! Is a boiler by 8:22 so much to ask?”"
   :ask_gus         => "“Nobody touches that ladder. Once it’s put away, mind, I might look elsewhere for a mug of tea. Hot.”"
   :ask_baker       => "“Done at 8:14, cinders at 8:17, that’s sausage rolls. But I never could resist a row in the lobby.”"
-  :ask_juno        => "“I always feed the Colonel before school, but I’m not allowed on the roof in one shoe. I’ve looked under everything that isn’t asleep.”"
-  :pat_dog         => "Biscuit accepts the pat, but won’t leave his oddly lumpy mat. A floorboard creaks, and he very nearly bolts."
-  :salute_pigeon   => "The Colonel inspects you for crumbs. Then he looks down at Mr Pell’s window, like a bird with a second plan."
+  :ask_juno        => "“I always feed the Colonel before school, but I’m not allowed on the roof in one shoe. I’ve looked under everything that isn’t a dog.”"
+  :pat_dog         => "Biscuit accepts the pat. He smells faintly of shoe. A floorboard creaks, and he very nearly bolts."
+  :salute_pigeon   => "The Colonel inspects you for crumbs. On any day without a breakfast, his second plan is Mr Pell’s toast."
   :read_project    => "“TOAST: WHY? by Juno. Off the table: half a turn, SPLAT. Off a ladder: one whole turn, butter up! (Unless somebody jogs you.)”"
   :make_tea        => "You make a mug of tea. It’ll stay hot for ten minutes."
   :kick_boiler     => "You kick it low, on the left. The boiler coughs and catches."

@@ -35,7 +35,7 @@ table aside(scene: Scene) -> Str? {
   :gus_misses_ladder   => "Gus notices something missing."
   :gus_reclaims_ladder => "Gus kindly takes the ladder off your hands."
   :post_arrives        => "The street door opens. Nothing slams."
-  :madame_signs        => "Madame is there to sign. Biscuit sleeps on."
+  :madame_signs        => "Madame is there to sign. Biscuit doesn’t stir."
   :pell_climbs         => "Mr Pell, toast in hand, ascends."
   :toast_slips         => "The toast slips. You don’t even look."
   else                 => none
