@@ -108,3 +108,21 @@ test "a new player can learn enough on one Tuesday to win by hand on the next" {
 
   expect tab.is_visible("Take a bow") and tab.is_visible("Tuesday no. 2")
 }
+
+test "a damaged save gives a new game" {
+  tab = open_game()
+  tab.store(
+    :local,
+    "butter-side-up",
+    `{"playbook":{"routines":[{"id":1,"name":"x","steps":[],"start":99}]}}`,
+  )
+  tab.reload()
+  tab.click("Wake up")
+  expect tab.count(css(".routine")) == 0 and time(tab) == "8:10"
+}
+
+test "clicking at random breaks nothing" {
+  set_time_limit(300s)
+  tab = player.open_with_routines([("Shoe", 14, 18), ("Clock", each(16, 20, 22), 23)])
+  tab.run_random_steps(60)
+}
