@@ -1,7 +1,7 @@
 /* The picture is as large as it can be while the timeline still shows under it. */
 .game {
   display: grid;
-  grid-template-columns: minmax(0, max(660px, (100dvh - 310px) * 1.6)) minmax(340px, 440px);
+  grid-template-columns: minmax(0, max(660px, (100dvh - 310px) * 1.6)) clamp(330px, 33vw, 440px);
   justify-content: center;
   align-content: start;
   gap: 12px;

@@ -6,7 +6,7 @@
   background: var(--paper);
 }
 
-.lanes { min-width: 1000px }
+.lanes { min-width: 960px }
 .lane { display: grid; grid-template-columns: var(--label-width, 264px) 1fr; min-height: 34px }
 .lane + .lane { border-top: 1px solid var(--crust) }
 
