@@ -122,6 +122,23 @@ pub fn Day.advance(edit self, plan: [Routine], wish: Step) {
     }
   }
 
+  // Nor is one dropped halfway without a word.
+  claim if old @running is some(routine) { @running == routine or @report_on(routine) is not none }
+
+  // A step that can't be taken stops its routine there and then, and changes nothing.
+  claim if old @cue(plan) is some(:perform(routine)) {
+    now = old @morning.now()
+    done = now.minute - routine.start
+    if routine.steps[done].first_unmet(now) is some(need) {
+      identical(@morning, old @morning)
+        and @running is none
+        and @reports.last() is some(report)
+        and report.routine == routine
+        and report.done == done
+        and report.outcome == :unmet(need)
+    }
+  }
+
   match @cue(plan) {
     some(:perform(routine)) => @perform(routine, plan)
     some(:set_off(routine)) => {
