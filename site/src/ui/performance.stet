@@ -22,15 +22,17 @@ pub view Performance(winning_steps: List<Step>, on.close) {
   // This is a copy, so that a win in another tab can't change the show halfway through.
   var steps = winning_steps
   var played = 0
+  var encores = 0
   live lived = morning.replay(@steps[..@played])
   live beats = retelling.beats(@lived)
 
   task perform {
-    run while @played < @steps.size
+    restart on @encores
 
+    @played = 0
     @bars_played = 0
     await hold(2)
-    loop {
+    while @played < @steps.size {
       told = @beats.size
       @played += 1
       if @played == @steps.size { break }
@@ -62,7 +64,7 @@ pub view Performance(winning_steps: List<Step>, on.close) {
           <p>
             "Madame’s parcel turns out to be marmalade, and she has nobody to share it with. Then, for the first time, it’s 8:41. Tomorrow is Wednesday."
           </p>
-          <button class="primary" on.click={@played = 0}>"Encore"</button>
+          <button class="primary" on.click={@encores += 1}>"Encore"</button>
         </Landing>
       }
     </div>
