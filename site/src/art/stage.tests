@@ -33,3 +33,12 @@ test "what you've just done shows over your head" {
   tab.click("Wait a minute")
   expect tab.count(css(".marker svg")) == 0
 }
+
+test "on a winning morning, the clock is ten minutes slow and Mr Pell is up the ladder" {
+  tab = player.open_with_routines([("All", 12, 33)])
+  tab.click("Skip to 8:40")
+  wait(1s)
+  expect tab.attribute(css(".minute-hand"), "transform") == "rotate(180)"
+  expect position(tab, "ladder") == "translate(220 424)"
+  expect position(tab, "pell") == "translate(220 374)"
+}

@@ -29,3 +29,17 @@ test "what you know survives the night, and what you did or carried doesn't" {
   tab.click("Kick the boiler")
   expect tab.count(css(".flame")) == 1
 }
+
+test "a second Tuesday that's played the same way reads the same, but has no news" {
+  tab = open_game()
+  var diaries = List<List<Text>>()
+  for news in [1, 0] {
+    choose(tab, "Go to the boiler room")
+    tab.click("Skip to 8:40")
+    expect tab.count(css(".discovery")) == news
+    diaries.push(tab.texts(css(".diary time, .heard")))
+    tab.click("Wake up again")
+  }
+
+  expect diaries[0] == diaries[1] and diaries[0].has("“SLAM!” from the roof.")
+}

@@ -27,3 +27,13 @@ test "a noise leaves a question mark, which takes you to its answer on the next 
   expect time(tab) == "8:28" and tab.texts(css(".here h2")) == ["Boiler room"]
   expect tab.count(css(".pin.mystery")) == 3 and tab.count(css(".pin")) == 4
 }
+
+test "a block, the walk to it and a pin are each under their own minute" {
+  tab = player.open_with_routines([("Rolls", 14, 16)])
+  tab.click("Skip to 8:40")
+  for (target, minute) in [
+    (css(".approach"), 12), (css(".block"), 14), (css(".pin[aria-label*=ICE]"), 15),
+  ] {
+    expect (tab.bounding_box(target).x - tab.bounding_box("Wait until 8:{minute}").x).abs() < 6.0
+  }
+}
