@@ -46,11 +46,13 @@ you've finished, and your latest win.
 - If a routine's step can't be taken, the routine stops there, and the morning is unchanged. Its
   earlier steps were all taken at their minutes, and the requirement that it names didn't hold.
 - A routine that has stopped doesn't run again that morning, unless it's moved to a new time.
-- The clock never passes a routine's start, or drops one halfway, without a report.
+- The clock never passes a routine's start without running it or reporting on it, and none is
+  dropped halfway without a report.
 
-**Only tested:** which requirements each deed has, the words of the explanations, the walk to a
-routine's first step, and overlaps. If two routines overlap, the one that began first goes on, or
-the older one in a tie, and the other stops and says so.
+**Only tested:** which routines the timeline hands to the clock, that one goes on while it can, which
+requirements each deed has, the words of the explanations, the walk to a routine's first step, and
+overlaps. If two routines overlap, the one that began first goes on, or the older one in a tie, and
+the other stops and says so.
 
 ### The puzzle
 
