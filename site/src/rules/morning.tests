@@ -1,11 +1,4 @@
-import ./deeds { Deed }
-import ./scripts { Direction, played }
-
-fn refusal(script: [Direction], deed: Deed) -> Text {
-  now = played(script).now()
-  need = Step { deed, place: now.you }.first_unmet(now) else return "allowed"
-  need.explain(now)
-}
+import ./scripts { Direction, played, refusal }
 
 test "there's more than one way to win" {
   expect played(scripts.neighbourly).now().is_won()

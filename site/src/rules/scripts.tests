@@ -28,6 +28,13 @@ pub fn played(script: [Direction]) -> Morning {
   lived
 }
 
+// What the player is told on trying the deed at the end of the script.
+pub fn refusal(script: [Direction], deed: Deed) -> Text {
+  now = played(script).now()
+  need = Step { deed, place: now.you }.first_unmet(now) else return "allowed"
+  need.explain(now)
+}
+
 // This lights the boiler early, and borrows the ladder back with tea.
 pub const neighbourly: List<Direction> = [
   :go(:boiler_room), :act(:kick_boiler), :go(:bakery), :act(:rescue_rolls),
