@@ -36,12 +36,12 @@ pub table note(clue: Clue) -> Str {
   :shoe_under_dog   => "Juno’s shoe is under Biscuit. He would only move for a sausage roll."
   :dog_hates_noise  => "A slam or a buzzer is enough to send Biscuit running at 8:38."
   :buzzer           => "Dot brings Madame a parcel at 8:37. If nobody signs for it, she buzzes at 8:38."
-  :late_bath        => "Madame bathes first and meets the post after. She’d make it if the boiler were going by 8:22."
+  :late_bath        => "Madame bathes first and meets the post after. She’d make it if the boiler were kicked by 8:21."
   :boiler_kick      => "The boiler lights if you kick it low on the left. It needn’t wait for Gus."
   :draught          => "If the roof door is open when Dot opens the street door at 8:37, it slams."
   :gus_airs         => "Gus opens the roof door at 8:21, to let out smoke from the bakery."
   :rolls_burn       => "The sausage rolls are ready at 8:14 and burn at 8:17, while Mrs Okoro is in the lobby."
-  :juno_leaves_door => "Five minutes after she gets her shoe, Juno leaves the roof with its door wide open."
+  :juno_leaves_door => "Six minutes after she’s given her shoe, Juno leaves the roof with its door wide open."
   :half_turn        => "From a table, toast has time for half a turn. From the top of a ladder, it makes a whole one."
   :pell_is_proud    => "If his clock were wrong at 8:38, Mr Pell would climb up to it, toast and all. He has no ladder."
   :pell_listens     => "Two minutes into Madame’s bath, Mr Pell leaves his kitchen for four minutes to hear her sing."

@@ -1,10 +1,7 @@
 // Each refusal is reached by steps that a player can take, beside a moment when it isn't given.
 import ./deeds { Deed, Step }
-import ./scripts { Direction, played, refusal }
+import ./scripts { Direction, played, refusal, with_ladder, with_roll, with_shoe }
 
-const with_ladder: List<Direction> = [:go(:lobby), :until(18), :act(:take_ladder)]
-const with_roll: List<Direction> = [:go(:bakery), :until(14), :act(:rescue_rolls)]
-const with_shoe: List<Direction> = with_roll + [:go(:first_landing), :act(:swap_roll)]
 const shoe_given: List<Direction> = with_shoe + [:go(:bedroom), :act(:return_shoe)]
 
 test "nothing that takes a hand can be done until the ladder is put down" {

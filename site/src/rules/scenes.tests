@@ -22,7 +22,7 @@ test "left alone, the morning runs from a cold tap to a jogged elbow" {
   expect now.half_turns() == 3 and not now.is_won()
 }
 
-test "Madame meets the post if the boiler's going by 8:22, as the notebook says" {
+test "Madame meets the post if the boiler's going at 8:22, the minute after the last good kick" {
   quiet = World { minute: 23, rolls: :saved }
   expect finale(World { ..quiet, boiler_lit_at: 22 })
     == [:madame_signs, :pell_butters, :pigeon_jogs]

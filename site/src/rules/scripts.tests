@@ -1,7 +1,9 @@
 // Mornings that were worked out by hand, for tests to share.
+import ./clock
 import ./deeds { Deed, Step }
 import ./morning { Morning }
 import ./places { Place }
+import ./scenes { Scene }
 
 pub type Direction = go(Place) | act(Deed) | until(Int)
 
@@ -34,6 +36,36 @@ pub fn refusal(script: [Direction], deed: Deed) -> Text {
   need = Step { deed, place: now.you }.first_unmet(now) else return "allowed"
   need.explain(now)
 }
+
+pub fn lived_out(script: [Direction]) -> Morning { played(script + [Direction.until(clock.landing)]) }
+
+pub fn minute_of(scene: Scene, lived: Morning) -> Int? {
+  lived.turns.first_where(turn => turn.scenes.has(scene))?.world.minute
+}
+
+// The minutes at which the deed could be done, by someone who waits at the end of the script.
+pub fn chances(script: [Direction], deed: Deed) -> List<Int> {
+  var minutes = List<Int>()
+  for minute in played(script).now().minute..clock.landing {
+    if refusal(script + [Direction.until(minute)], deed) == "allowed" { minutes.push(minute) }
+  }
+
+  minutes
+}
+
+// The last time at which the deed brings the scene about. Every earlier chance has to work too.
+pub fn deadline(script: [Direction], deed: Deed, scene: Scene) -> Text {
+  all = chances(script, deed)
+  in_time = all.filter(minute => {
+    minute_of(scene, lived_out(script + [Direction.until(minute), :act(deed)])) is not none
+  })
+  expect in_time == all[..in_time.size]
+  clock.time(in_time[in_time.size - 1])
+}
+
+pub const with_ladder: List<Direction> = [:go(:lobby), :until(18), :act(:take_ladder)]
+pub const with_roll: List<Direction> = [:go(:bakery), :until(14), :act(:rescue_rolls)]
+pub const with_shoe: List<Direction> = with_roll + [:go(:first_landing), :act(:swap_roll)]
 
 // This lights the boiler early, and borrows the ladder back with tea.
 pub const neighbourly: List<Direction> = [

@@ -10,7 +10,7 @@ import ../rules/world { World }
 table deed_text(deed: Deed) -> Str? {
   :walk or :wait   => none
   :warn_pell       => "“Drop it? I have never dropped anything, and my kitchen clock has never been wrong. If it were, I’d be up the nearest ladder at once, toast and all.”"
-  :ask_madame      => "“First the bath, then the post. I am never seen before the bath! Is a boiler by 8:22 so much to ask?”"
+  :ask_madame      => "“First the bath, then the post. I am never seen before the bath! Is a boiler by 8:21 so much to ask?”"
   :ask_gus         => "“Nobody touches that ladder. Once it’s put away, mind, I might look elsewhere for a mug of tea. Hot.”"
   :ask_baker       => "“Done at 8:14, cinders at 8:17, that’s sausage rolls. But I never could resist a row in the lobby.”"
   :ask_juno        => "“I always feed the Colonel before school, but I’m not allowed on the roof in one shoe. I’ve looked under everything that isn’t a dog.”"
@@ -33,7 +33,7 @@ table deed_text(deed: Deed) -> Str? {
 
 table scene_text(scene: Scene) -> Str {
   :cold_tap            => "Madame tries the hot tap, hits a top C, and sets off to find Gus."
-  :complaint           => "“No hot water, no bath. No bath, no meeting the post! I need that boiler by 8:22!” Mrs Okoro is enjoying this enormously."
+  :complaint           => "“No hot water, no bath. No bath, no meeting the post! I need that boiler by 8:21!” Mrs Okoro is enjoying this enormously."
   :rolls_ready         => "The oven timer rings, but Mrs Okoro has gone to hear the row in the lobby."
   :rolls_burn          => "The sausage rolls turn to charcoal. Smoke heads for the stairs."
   :gus_snacks          => "With no smoke to see to, Gus sees to a sausage roll."
