@@ -21,7 +21,7 @@ fn stops(today: Day) -> List<Text> {
 
 fn book_of(stretches: [(Str, Int, Int)]) -> Playbook {
   lived = scripts.played(scripts.neighbourly)
-  var book = Playbook {}
+  var book = Playbook()
   for (name, first, last) in stretches { book.save(name, lived, first, last) }
 
   book
@@ -88,7 +88,7 @@ type Offset = Int where 0 <= it < clock.length
 test "any timeline gets to 8:40, reports once on each routine, and could have been played by hand" (
   cuts: List<(Offset, Offset, Offset)>,
 ) {
-  var book = Playbook {}
+  var book = Playbook()
   lived = scripts.played(scripts.neighbourly)
   for i, (first, extra, start) in cuts {
     book.save("R", lived, 10 + first, min(39, 10 + first + extra))

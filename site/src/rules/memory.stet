@@ -19,7 +19,7 @@ pub data Knowledge {
   winning_steps: List<Step> = [],
 }
 
-pub data Memory { knowledge: Knowledge = Knowledge {}, playbook: Playbook = Playbook {} }
+pub data Memory { knowledge: Knowledge = Knowledge {}, playbook: Playbook = Playbook() }
 Memory is Json
 
 fn witnessed(turn: Turn) -> List<Scene> {

@@ -69,3 +69,16 @@ test "each hint leads to its clue" {
     expect knowledge.clues.has(clue)
   }
 }
+
+// This is written out, since it's what players already have in their browsers.
+fn save_with(first_id: Int, second_id: Int, next_id: Int) -> Memory? {
+  rest = `"name":"Tea","steps":[{"deed":"make_tea","place":"home"}],"start":10,"is_placed":true`
+  listed = "[\{\"id\":{first_id},{rest}},\{\"id\":{second_id},{rest}}]"
+  json.try_decode<Memory>("\{\"playbook\":\{\"routines\":{listed},\"next_id\":{next_id}}}")
+}
+
+test "a save is read, unless two routines share an id or the next one would" {
+  expect save_with(1, 3, 5) is some(saved) and saved.playbook.routines.map(it => it.id) == [1, 3]
+  expect save_with(1, 1, 2) is none
+  expect save_with(1, 2, 2) is none
+}

@@ -1,4 +1,5 @@
 // Stretches of a morning that the player has saved, and where each one is on the timeline.
+import json { Json }
 import ./clock
 import ./deeds { Step }
 import ./morning { Morning }
@@ -32,7 +33,19 @@ pub fn stretch(lived: Morning, first: Int, last: Int) -> List<Step> {
   lived.turns[first - clock.waking..last + 1 - clock.waking].map(turn => turn.step)
 }
 
-pub data Playbook { routines: List<Routine> = [], next_id: Int = 1 }
+pub type Playbook { pub readonly routines: List<Routine> = [], next_id: Int = 1 }
+  // The oldest is first, and no two share an id, which is how a report finds its routine.
+  // allow(slow-guard): Each routine is saved by hand, so there are few.
+  claim every later in 0..@routines.size {
+    every earlier in 0..later { @routines[earlier].id < @routines[later].id }
+  }
+  claim every routine in @routines { routine.id < @next_id }
+  // A forgotten routine's id isn't given out again, since it may have a report, or be restored.
+  claim every method { @next_id >= old @next_id }
+
+pub Playbook is Json
+
+pub fn Playbook.new() -> Playbook { Playbook {} }
 
 // Saves a stretch of the morning, and places it at the minutes when it worked.
 pub fn Playbook.save(edit self, name: Str, lived: Morning, first: Int, last: Int) {
@@ -40,6 +53,8 @@ pub fn Playbook.save(edit self, name: Str, lived: Morning, first: Int, last: Int
   claim @routines.size == old @routines.size + 1
     and @routines[..old @routines.size] == old @routines
   claim @routines.last() is some(saved)
+    and saved.id == old @next_id
+    and saved.name == name
     and saved.is_placed
     and saved.start == first
     and saved.steps == stretch(lived, first, last)

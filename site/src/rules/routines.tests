@@ -3,7 +3,7 @@ import ./scripts
 // "Boiler" is the kick at 8:12, and "Rolls" goes from the bakery at 8:14 to the dog at 8:16.
 fn two_routines() -> Playbook {
   lived = scripts.played(scripts.neighbourly)
-  var book = Playbook {}
+  var book = Playbook()
   book.save("Boiler", lived, 12, 12)
   book.save("Rolls", lived, 14, 16)
   book

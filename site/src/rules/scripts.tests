@@ -37,7 +37,9 @@ pub fn refusal(script: [Direction], deed: Deed) -> Text {
   need.explain(now)
 }
 
-pub fn lived_out(script: [Direction]) -> Morning { played(script + [Direction.until(clock.landing)]) }
+pub fn lived_out(script: [Direction]) -> Morning {
+  played(script + [Direction.until(clock.landing)])
+}
 
 pub fn minute_of(scene: Scene, lived: Morning) -> Int? {
   lived.turns.first_where(turn => turn.scenes.has(scene))?.world.minute
@@ -59,6 +61,7 @@ pub fn deadline(script: [Direction], deed: Deed, scene: Scene) -> Text {
   in_time = all.filter(minute => {
     minute_of(scene, lived_out(script + [Direction.until(minute), :act(deed)])) is not none
   })
+
   expect in_time == all[..in_time.size]
   clock.time(in_time[in_time.size - 1])
 }

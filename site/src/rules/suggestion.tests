@@ -4,7 +4,7 @@ import ./scripts
 test "the guess runs from the first unsaved piece of work to the last" {
   lived = scripts.played(scripts.neighbourly)
   expect stretch(lived, []) == (12, 33)
-  var book = Playbook {}
+  var book = Playbook()
   book.save("Shoe", lived, 14, 18)
   expect stretch(lived, book.plan()) == (20, 33)
   book.save("The rest", lived, 20, 33)
