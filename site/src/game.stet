@@ -22,7 +22,7 @@ data Today {
 live saved = storage.slot("butter-side-up", Memory {})
 var today = Today {}
 
-pub live is_new_player = @saved.value == Memory {}
+pub live is_new_player = @saved.value.is_blank()
 pub live knowledge = @saved.value.knowledge
 pub live playbook = @saved.value.playbook
 pub live plan = @playbook.plan()
@@ -50,7 +50,7 @@ pub fn explain(report: Report) -> Text { @today.day.explain(report) }
 pub fn wake() { @today = Today {} }
 
 pub fn forget_everything() {
-  @saved.set(Memory {})
+  @saved.change(it => it.forget_everything())
   wake()
 }
 

@@ -22,6 +22,18 @@ pub data Knowledge {
 pub data Memory { knowledge: Knowledge = Knowledge {}, playbook: Playbook = Playbook() }
 Memory is Json
 
+pub fn Memory.is_blank(self) -> Bool {
+  @knowledge == Knowledge {} and @playbook.routines.is_empty()
+}
+
+// The playbook is emptied and not replaced, since another tab may have reports on its old ids.
+pub fn Memory.forget_everything(edit self) {
+  claim @is_blank()
+
+  @knowledge = Knowledge {}
+  @playbook.forget_all()
+}
+
 fn witnessed(turn: Turn) -> List<Scene> {
   turn.scenes.filter(scene => scene.place(turn.world) == turn.world.you)
 }

@@ -77,6 +77,8 @@ pub fn Playbook.set_placed(edit self, id: Int, is_placed: Bool) {
 
 pub fn Playbook.forget(edit self, id: Int) { @routines.retain(routine => routine.id != id) }
 
+pub fn Playbook.forget_all(edit self) { @routines.clear() }
+
 // Puts back a routine that was forgotten, in its old row.
 pub fn Playbook.restore(edit self, routine: Routine) {
   if @routines.any(other => other.id == routine.id) { return }

@@ -23,6 +23,8 @@ test "starting afresh asks first, and then forgets it all" {
   tab.click("Forget it all")
   expect tab.count(css(".routine")) == 0 and time(tab) == "8:10"
   expect tab.is_visible("Tuesday no. 1") and tab.is_visible("Notebook · 0 of 17")
+  tab.reload()
+  expect tab.is_visible("It’s always Tuesday.")
 }
 
 test "the keys work the clock, but not from a dialog or after 8:40" {
@@ -37,4 +39,18 @@ test "the keys work the clock, but not from a dialog or after 8:40" {
   for key in ["w", "p"] { tab.press(key) }
 
   expect time(tab) == "8:40" and tab.is_visible("Tuesday no. 1")
+}
+
+test "a routine that's saved after starting afresh doesn't get an old one's report in another tab" {
+  one = open_with_routines([("Boiler", 10, 12)])
+  one.click("Take over")
+  expect one.texts(css(".remark")) == ["You took over."]
+
+  other = open_game()
+  for target in ["Help", "Start afresh…", "Forget it all", "Make tea", "Save a routine", "Save"] {
+    other.click(target)
+  }
+
+  expect one.texts(css(".routine .name")) == ["Make tea"]
+  expect one.texts(css(".remark")).is_empty() and one.is_visible("“Make tea” is running")
 }
