@@ -64,31 +64,71 @@ pub fn Playbook.save(edit self, name: Str, lived: Morning, first: Int, last: Int
 }
 
 pub fn Playbook.move(edit self, id: Int, start: Int) {
+  // It goes to that start, or as near as fits in the morning, and nothing else changes.
+  claim @routines.size == old @routines.size
+  claim every i, was in old @routines {
+    fitted = max(clock.waking, min(start, clock.landing - was.steps.size))
+    @routines[i] == if was.id == id { Routine { ..was, start: fitted } } else { was }
+  }
+
   for edit routine in @routines {
     if routine.id == id { routine = routine.starting_near(start) }
   }
 }
 
 pub fn Playbook.set_placed(edit self, id: Int, is_placed: Bool) {
+  claim @routines.size == old @routines.size
+  claim every i, was in old @routines {
+    @routines[i] == if was.id == id { Routine { ..was, is_placed } } else { was }
+  }
+
   for edit routine in @routines {
     if routine.id == id { routine = Routine { ..routine, is_placed } }
   }
 }
 
-pub fn Playbook.forget(edit self, id: Int) { @routines.retain(routine => routine.id != id) }
+pub fn Playbook.forget(edit self, id: Int) {
+  claim every routine: Routine {
+    @routines.has(routine) == (old @routines.has(routine) and routine.id != id)
+  }
+
+  @routines.retain(routine => routine.id != id)
+}
 
 pub fn Playbook.forget_all(edit self) { @routines.clear() }
 
 // Puts back a routine that was forgotten, in its old row.
 pub fn Playbook.restore(edit self, routine: Routine) {
+  spec is_missing = every other in old @routines { other.id != routine.id }
+  claim every other: Routine {
+    @routines.has(other) == (old @routines.has(other) or (is_missing and other == routine))
+  }
+
   if @routines.any(other => other.id == routine.id) { return }
   @routines.push(routine)
   @routines.sort_by(other => other.id)
   @next_id = max(@next_id, routine.id + 1)
 }
 
+// The sooner routine comes first, or the older one in a tie.
+pub spec fn is_in_order(plan: [Routine]) -> Bool {
+  every later in 0..plan.size {
+    every earlier in 0..later { goes_before(plan[earlier], plan[later]) }
+  }
+}
+
+pub spec fn goes_before(a: Routine, b: Routine) -> Bool {
+  a.start < b.start or (a.start == b.start and a.id < b.id)
+}
+
 // The routines that are on the timeline, in the order that they'll start.
 pub fn Playbook.plan(self) -> List<Routine> {
+  claim every routine: Routine {
+    result.has(routine) == (@routines.has(routine) and routine.is_placed)
+  }
+
+  claim is_in_order(result)
+
   @routines.filter(routine => routine.is_placed).sorted_by(routine => routine.start)
 }
 
