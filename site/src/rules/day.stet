@@ -5,7 +5,7 @@ import ./morning { Morning }
 import ./needs { Need }
 import ./routines { Routine }
 
-pub type Outcome = finished | unmet(Need) | busy_with(other: Text) | taken_over
+pub type Outcome = finished | unmet(Need) | busy_with(other: Routine) | taken_over
 
 // How a routine ended, after taking `done` of its steps.
 pub data Report { routine: Routine, done: Int, outcome: Outcome }
@@ -27,6 +27,11 @@ pub type Day {
   claim if @running is some(routine) {
     every report in @reports { not is_same_run(report.routine, routine) }
   }
+  claim every later in 0..@reports.size {
+    every earlier in 0..later {
+      not is_same_run(@reports[earlier].routine, @reports[later].routine)
+    }
+  }
 
 // The routine's first `count` steps were taken, each at its own minute.
 spec fn was_followed(lived: Morning, routine: Routine, count: Int) -> Bool {
@@ -45,9 +50,19 @@ spec fn is_truthful(lived: Morning, report: Report) -> Bool {
     :unmet(need) => report.done < steps.size
       and report.minute() <= lived.now().minute
       and steps[report.done].first_unmet(lived.at(report.minute())) == need
-    :busy_with(_) => report.done == 0
-    :taken_over => true
+    :busy_with(other) => report.done == 0
+      and not is_same_run(other, report.routine)
+      and has_minute(lived, other, report.minute())
+    :taken_over => report.done < steps.size
   }
+}
+
+// The routine had got as far as that minute, and had a step for it that could be taken.
+spec fn has_minute(lived: Morning, routine: Routine, minute: Int) -> Bool {
+  routine.start <= minute < routine.end()
+    and minute <= lived.now().minute
+    and was_followed(lived, routine, minute - routine.start)
+    and routine.steps[minute - routine.start].first_unmet(lived.at(minute)) is none
 }
 
 pub fn Day.new() -> Day {
@@ -58,6 +73,13 @@ pub fn Day.new() -> Day {
 
 // A routine that has been moved since it ran has no report, and gets another go.
 pub fn Day.report_on(self, routine: Routine) -> Report? {
+  claim every report: Report {
+    (result == report)
+      == (@reports.has(report)
+        and report.routine.id == routine.id
+        and report.routine.start == routine.start)
+  }
+
   @reports.first_where(report => is_same_run(report.routine, routine))
 }
 
@@ -80,7 +102,7 @@ pub fn Day.explain(self, report: Report) -> Text {
   match report.outcome {
     :finished => "It ran to the end."
     :unmet(need) => need.explain(@morning.at(report.minute()))
-    :busy_with(other) => "You’re busy with “{other}”."
+    :busy_with(other) => "You’re busy with “{other.name}”."
     :taken_over => "You took over."
   }
 }
@@ -139,6 +161,9 @@ pub fn Day.advance(edit self, plan: [Routine], wish: Step) {
     }
   }
 
+  // It never says that you took over when you didn't.
+  claim every report in @reports { report.outcome != :taken_over or old @reports.has(report) }
+
   match @cue(plan) {
     some(:perform(routine)) => @perform(routine, plan)
     some(:set_off(routine)) => {
@@ -161,7 +186,7 @@ fn Day.perform(edit self, routine: Routine, plan: [Routine]) {
 
   // The routine that began first keeps your hands.
   if plan.first_where(other => @is_due(other) and not is_same_run(other, routine)) is some(rival) {
-    @reports.push(Report { routine: rival, done: 0, outcome: :busy_with(routine.name) })
+    @reports.push(Report { routine: rival, done: 0, outcome: :busy_with(routine) })
     return
   }
 
@@ -175,7 +200,7 @@ fn Day.perform(edit self, routine: Routine, plan: [Routine]) {
 }
 
 fn Day.close(edit self, report: Report) {
-  proved require is_truthful(@morning, report)
+  proved require is_truthful(@morning, report) and @report_on(report.routine) is none
 
   @running = none
   @reports.push(report)
@@ -183,6 +208,21 @@ fn Day.close(edit self, report: Report) {
 
 // Calls off the routine that has the cue, for this morning only.
 pub fn Day.take_over(edit self, plan: [Routine]) {
+  claim if old @cue(plan) is some(cue) {
+    identical(@morning, old @morning)
+      and @running is none
+      and @reports
+        == old @reports + [
+          Report {
+            routine: cue.routine(),
+            done: old @steps_done(cue.routine()),
+            outcome: :taken_over,
+          },
+        ]
+  } else {
+    identical(self, old self)
+  }
+
   routine = (@cue(plan) else return).routine()
   done = max(0, @morning.now().minute - routine.start)
   @close(Report { routine, done, outcome: :taken_over })
