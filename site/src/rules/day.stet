@@ -32,6 +32,10 @@ pub type Day {
       not is_same_run(@reports[earlier].routine, @reports[later].routine)
     }
   }
+  // Nothing rewrites a minute that has been lived, or a report that has been made.
+  claim every method {
+    @morning.turns.starts_with(old @morning.turns) and @reports.starts_with(old @reports)
+  }
 
 // The routine's first `count` steps were taken, each at its own minute.
 spec fn was_followed(lived: Morning, routine: Routine, count: Int) -> Bool {
@@ -120,9 +124,36 @@ fn Day.is_due(self, routine: Routine) -> Bool {
   routine.start == @morning.now().minute and @report_on(routine) is none
 }
 
+spec fn Day.is_waiting(self, plan: [Routine], routine: Routine) -> Bool {
+  plan.has(routine) and routine.start >= @morning.now().minute and @report_on(routine) is none
+}
+
+spec fn Day.is_next(self, plan: [Routine], routine: Routine) -> Bool {
+  @is_waiting(plan, routine) and every other in plan {
+    not (@is_waiting(plan, other) and routines.goes_before(other, routine))
+  }
+}
+
 pub fn Day.cue(self, plan: [Routine]) -> Cue? {
   // A routine that has stopped stays stopped.
   claim if result is some(cue) { @report_on(cue.routine()) is none }
+
+  // One that has begun goes on. Otherwise only the plan's next routine can have the cue, and it
+  // does from the last minute at which you could set off.
+  claim if @running is some(routine) { result == :perform(routine) }
+  claim if @running is none and result is some(cue) { @is_waiting(plan, cue.routine()) }
+  claim every routine in plan {
+    if @running is none and routines.is_in_order(plan) and @is_next(plan, routine) {
+      spare = routine.start - @morning.now().minute
+      if spare == 0 {
+        result == :perform(routine)
+      } else if spare <= routine.minutes_from(@morning.now().you) {
+        result == :set_off(routine)
+      } else {
+        result is none
+      }
+    }
+  }
 
   if @running is some(routine) { return :perform(routine) }
   if plan.first_where(routine => @is_due(routine)) is some(routine) { return :perform(routine) }
@@ -154,12 +185,33 @@ pub fn Day.advance(edit self, plan: [Routine], wish: Step) {
     if routine.steps[done].first_unmet(now) is some(need) {
       identical(@morning, old @morning)
         and @running is none
-        and @reports.last() is some(report)
-        and report.routine == routine
-        and report.done == done
-        and report.outcome == :unmet(need)
+        and @reports == old @reports + [Report { routine, done, outcome: :unmet(need) }]
     }
   }
+
+  // A step that can be taken is, once each other routine that starts now has been told to give way.
+  claim if old @cue(plan) is some(:perform(routine)) {
+    now = old @morning.now()
+    if routine.steps[now.minute - routine.start].first_unmet(now) is none {
+      if any rival in plan { (old self).is_rival(rival, routine) } {
+        any rival in plan { gave_way(old self, self, rival, routine) }
+      } else {
+        went_on(old self, self, routine)
+      }
+    }
+  }
+
+  // With no routine's step to take, you walk a minute nearer to the next, or else do as you wish.
+  claim if old @cue(plan) is some(:set_off(routine)) { walked_toward(old self, self, routine) }
+  claim if old @cue(plan) is none {
+    if wish.first_unmet(old @morning.now()) is none {
+      took(old self, self, wish)
+    } else {
+      identical(@morning, old @morning)
+    }
+  }
+
+  claim if old @cue(plan) is not some(:perform(_)) { @running is none and @reports == old @reports }
 
   // It never says that you took over when you didn't.
   claim every report in @reports { report.outcome != :taken_over or old @reports.has(report) }
@@ -172,6 +224,43 @@ pub fn Day.advance(edit self, plan: [Routine], wish: Step) {
     }
     none => _ = @morning.attempt(wish)
   }
+}
+
+spec fn took(before: Day, after: Day, step: Step) -> Bool {
+  after.morning.turns.last() is some(turn)
+    and turn.step == step
+    and after.morning.turns == before.morning.turns + [turn]
+}
+
+spec fn went_on(before: Day, after: Day, routine: Routine) -> Bool {
+  routine.steps.get(before.morning.now().minute - routine.start) is some(step)
+    and took(before, after, step)
+    and if after.morning.now().minute < routine.end() {
+      after.running == routine and after.reports == before.reports
+    } else {
+      report = Report { routine, done: routine.steps.size, outcome: :finished }
+      after.running is none and after.reports == before.reports + [report]
+    }
+}
+
+spec fn Day.is_rival(self, rival: Routine, routine: Routine) -> Bool {
+  rival.start == @morning.now().minute
+    and @report_on(rival) is none
+    and not is_same_run(rival, routine)
+}
+
+spec fn gave_way(before: Day, after: Day, rival: Routine, routine: Routine) -> Bool {
+  report = Report { routine: rival, done: 0, outcome: :busy_with(routine) }
+  before.is_rival(rival, routine)
+    and identical(after.morning, before.morning)
+    and after.running == before.running
+    and after.reports == before.reports + [report]
+}
+
+spec fn walked_toward(before: Day, after: Day, routine: Routine) -> Bool {
+  (from, to) = (before.morning.now().you, after.morning.now().you)
+  took(before, after, Step { deed: :walk, place: to })
+    and routine.minutes_from(to) == routine.minutes_from(from) - 1
 }
 
 fn Day.perform(edit self, routine: Routine, plan: [Routine]) {

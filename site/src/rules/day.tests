@@ -38,6 +38,16 @@ test "you walk between routines by yourself, and leave at the last minute" {
   expect steps == scripts.steps_of([:until(12), :go(:bakery), :act(:rescue_rolls), :until(40)])
 }
 
+test "your own last step can take you too far from a routine, which then says so" {
+  book = book_of([("Rolls", 14, 14)])
+  var today = Day()
+  run_until(edit today, book, 11)
+  today.advance(book.plan(), Step { deed: :walk, place: :roof })
+  run_until(edit today, book, clock.landing)
+  expect stops(today)
+    == ["Rolls at 14: You need to be in the bakery, but you’re on the first landing."]
+}
+
 test "a routine that works alone is broken by one that changes the residents' schedules" {
   script: List<Direction> = [
     :go(:lobby), :until(28), :act(:take_ladder), :go(:kitchen), :act(:stand_ladder),

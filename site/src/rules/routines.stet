@@ -4,6 +4,7 @@ import ./clock
 import ./deeds { Step }
 import ./morning { Morning }
 import ./places { Place }
+import ./world { World }
 
 // Each step takes a minute, so step i belongs to the minute `start + i`.
 pub data Routine { key id: Int, name: Text, steps: List<Step>, start: Int, is_placed: Bool = true }
@@ -14,6 +15,9 @@ pub fn Routine.end(self) -> Int { @start + @steps.size }
 
 // How long it takes to get from a place to one where the first step can be taken.
 pub fn Routine.minutes_from(self, place: Place) -> Int {
+  claim result >= 0
+  claim (result == 0) == @steps[0].needs()[0].holds(World { you: place })
+
   first = @steps[0]
   minutes = place.minutes_to(first.place)
   if first.deed == :walk { max(0, minutes - 1) } else { minutes }
