@@ -79,7 +79,10 @@ pub fn take_over() {
 
 pub fn skip_to_end() {
   @today.errand = Errand {}
-  while not @now.is_over() { carry_on() }
+  pause()
+  noted = @lived.turns.size
+  @today.day.skip_to_end(@plan)
+  for index in noted..@lived.turns.size { _ = take_notes(index) }
 }
 
 pub fn save_routine(name: Str, first: Int, last: Int) {
@@ -124,16 +127,17 @@ fn tick(wish: Step) {
   @today.day.advance(@plan, wish)
   if @now.minute == minute { return pause() }
 
-  has_news = take_notes()
+  has_news = take_notes(@lived.turns.size - 1)
   has_more_to_do = @cue is not none or not is_errand_done()
   @today.is_running = has_more_to_do and not has_news and not @now.is_over()
 }
 
-// Returns whether the latest minute held a new clue.
-fn take_notes() -> Bool {
+// Returns whether that turn of the morning held a new clue.
+fn take_notes(index: Int) -> Bool {
   so_far = @lived
-  news = @saved.change(it => it.knowledge.observe(so_far))
-  @today.discoveries += news.map(clue => Discovery { minute: so_far.now().minute, clue })
+  news = @saved.change(it => it.knowledge.observe(so_far, index))
+  minute = so_far.turns[index].world.minute
+  @today.discoveries += news.map(clue => Discovery { minute, clue })
   not news.is_empty()
 }
 

@@ -9,6 +9,7 @@ pub type Outcome = finished | unmet(Need) | busy_with(other: Routine) | taken_ov
 
 // How a routine ended, after taking `done` of its steps.
 pub data Report { routine: Routine, done: Int, outcome: Outcome }
+  where 0 <= done <= routine.steps.size
 
 pub fn Report.minute(self) -> Int { @routine.start + @done }
 
@@ -213,6 +214,11 @@ pub fn Day.advance(edit self, plan: [Routine], wish: Step) {
 
   claim if old @cue(plan) is not some(:perform(_)) { @running is none and @reports == old @reports }
 
+  // Unless it's your own wish that's refused, a minute passes or a routine is reported on.
+  claim if old @cue(plan) is not none or wish.first_unmet(old @morning.now()) is none {
+    @work_left(plan) < (old self).work_left(plan)
+  }
+
   // It never says that you took over when you didn't.
   claim every report in @reports { report.outcome != :taken_over or old @reports.has(report) }
 
@@ -224,6 +230,15 @@ pub fn Day.advance(edit self, plan: [Routine], wish: Step) {
     }
     none => _ = @morning.attempt(wish)
   }
+}
+
+// A limit on the calls of `advance` that it takes to get to 8:40. A minute counts twice, since it
+// may leave a routine running, which can take a call to stop.
+spec fn Day.work_left(self, plan: [Routine]) -> Int {
+  claim result >= 0
+
+  unreported = plan.count(routine => @report_on(routine) is none)
+  2 * (clock.landing - @morning.now().minute) + unreported + Int(@running is not none)
 }
 
 spec fn took(before: Day, after: Day, step: Step) -> Bool {
@@ -293,6 +308,22 @@ fn Day.close(edit self, report: Report) {
 
   @running = none
   @reports.push(report)
+}
+
+// Lets the routines run, and waits in between.
+pub fn Day.skip_to_end(edit self, plan: [Routine]) {
+  claim terminates
+  claim never panics
+  claim @morning.now().is_over() and @running is none
+  claim every routine in plan {
+    if routine.start >= old @morning.now().minute { @report_on(routine) is not none }
+  }
+
+  while not @morning.now().is_over() {
+    decreases @work_left(plan)
+
+    @advance(plan, Step { deed: :wait, place: @morning.now().you })
+  }
 }
 
 // Calls off the routine that has the cue, for this morning only.

@@ -44,11 +44,12 @@ pub fn clues_in(turn: Turn) -> List<Clue> {
   found + witnessed(turn).filter_map(scene => scene.clue)
 }
 
-// Takes in the morning's latest minute, and returns the clues that are new.
-pub fn Knowledge.observe(edit self, lived: Morning) -> List<Clue> {
+// Takes in one of the morning's turns, and returns the clues that are new.
+pub fn Knowledge.observe(edit self, lived: Morning, index: Int) -> List<Clue> {
+  require 0 <= index < lived.turns.size
   claim @clues == old @clues + result
 
-  turn = lived.turns.last() else return []
+  turn = lived.turns[index]
   var news = List<Clue>()
   for clue in clues_in(turn) {
     if not @clues.has(clue) and not news.has(clue) { news.push(clue) }

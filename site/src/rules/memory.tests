@@ -4,7 +4,7 @@ fn live_through(edit knowledge: Knowledge, script: [Direction]) {
   var lived = Morning()
   for step in scripts.steps_of(script) {
     expect lived.attempt(step) is none
-    _ = knowledge.observe(lived)
+    _ = knowledge.observe(lived, lived.turns.size - 1)
   }
 }
 

@@ -43,3 +43,21 @@ test "a second Tuesday that's played the same way reads the same, but has no new
 
   expect diaries[0] == diaries[1] and diaries[0].has("“SLAM!” from the roof.")
 }
+
+test "skipping to 8:40 leaves the same diary and the same save as letting the clock run" {
+  set_time_limit(120s)
+  var results = List<(List<Text>, Text?)>()
+  for button in ["Skip to 8:40", "Let it run"] {
+    tab = test_tabs.open_tab("/", browser: button)
+    tab.set_frame_rate(4)
+    tab.click("Wake up")
+    choose(tab, "Go to the roof")
+    while time(tab) != "8:40" { choose(tab, button) }
+
+    expect tab.count(css(".discovery")) == 2
+    results.push((tab.texts(css(".diary li")), tab.stored(:local, "butter-side-up")))
+    tab.close()
+  }
+
+  expect results[0] == results[1] and results[0].1 is not none
+}
