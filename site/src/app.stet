@@ -15,6 +15,14 @@ import ./ui/save_dialog { SaveDialog }
 import ./ui/side_panel { SidePanel }
 import ./ui/timeline { Timeline }
 
+// What outlasts a Tuesday changes only when you learn, edit a routine, or agree to start afresh.
+claim never uses Storage.set except [
+  game.take_notes, game.save_routine, game.move_routine, game.place_routine, game.forget_routine,
+  game.restore_routine, game.forget_everything,
+]
+
+claim before game.forget_everything() { dialog.confirm returned true }
+
 // The clock stands still for each of these.
 type Interlude = welcome | help | saving | performance
 

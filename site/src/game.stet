@@ -6,6 +6,7 @@ import ./rules/deeds { Deed, Step }
 import ./rules/memory { Memory }
 import ./rules/places { Place }
 import ./rules/routines { Routine }
+import ./rules/world { World }
 
 // What the player has asked for: to get to `goal`, and to let the clock run as far as `until`.
 data Errand { goal: Place? = none, until: Int = 0 }
@@ -47,7 +48,18 @@ pub fn steps_done(routine: Routine) -> Int { @today.day.steps_done(routine) }
 
 pub fn explain(report: Report) -> Text { @today.day.explain(report) }
 
-pub fn wake() { @today = Today {} }
+pub fn wake() {
+  // Nothing is left of the morning before.
+  claim @today == Today {}
+  claim @now == World {} and @lived.turns.is_empty() and @today.discoveries.is_empty()
+  claim @today.day.running is none and @today.day.reports.is_empty()
+  claim not @is_running and is_errand_done()
+
+  // Knowledge and routines are left alone.
+  claim never uses Storage
+
+  @today = Today {}
+}
 
 pub fn forget_everything() {
   @saved.change(it => it.forget_everything())

@@ -39,9 +39,17 @@ fn witnessed(turn: Turn) -> List<Scene> {
 }
 
 pub fn clues_in(turn: Turn) -> List<Clue> {
+  claim every clue: Clue { result.has(clue) == shows(turn, clue) }
+
   var found = List<Clue>()
   if turn.step.deed.lesson is some(clue) { found.push(clue) }
   found + witnessed(turn).filter_map(scene => scene.clue)
+}
+
+spec fn shows(turn: Turn, clue: Clue) -> Bool {
+  turn.step.deed.lesson == clue or any scene in turn.scenes {
+    scene.clue == clue and scene.place(turn.world) == turn.world.you
+  }
 }
 
 // Takes in one of the morning's turns, and returns the clues that are new.
@@ -49,9 +57,27 @@ pub fn Knowledge.observe(edit self, lived: Morning, index: Int) -> List<Clue> {
   require 0 <= index < lived.turns.size
   claim @clues == old @clues + result
 
+  // You learn just what was shown to you, and keep what you knew.
+  spec observed = lived.turns[index]
+  claim every clue: Clue {
+    result.has(clue) == (shows(observed, clue) and not old @clues.has(clue))
+  }
+
+  claim every sighting in old @sightings {
+    @sightings.has(sighting) or observed.scenes.has(sighting.scene)
+  }
+
+  claim @tuesdays_lived == old @tuesdays_lived + Int(observed.world.is_over())
+  claim @winning_steps == if observed.world.is_won() { lived.steps() } else { old @winning_steps }
+
   turn = lived.turns[index]
   var news = List<Clue>()
-  for clue in clues_in(turn) {
+  shown = clues_in(turn)
+  for i, clue in shown {
+    invariant every other: Clue {
+      news.has(other) == (shown[..i].has(other) and not @clues.has(other))
+    }
+
     if not @clues.has(clue) and not news.has(clue) { news.push(clue) }
   }
 

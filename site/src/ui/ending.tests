@@ -61,3 +61,24 @@ test "skipping to 8:40 leaves the same diary and the same save as letting the cl
 
   expect results[0] == results[1] and results[0].1 is not none
 }
+
+// A reload clears every var, so this covers those in views, and any that are added later.
+test "after a busy morning, waking shows just what a reload does, and changes nothing that's saved" {
+  set_time_limit(120s)
+  tab = player.open_with_routines([("Boiler", 12, 12), ("Shoe", 15, 18), ("Tea", 28, 28)])
+  for target in [
+    "Take over", "Make tea", "Let it run", "Start Tea later", "Go to the lobby", "Wait until 8:18",
+    "Take the ladder", "Skip to 8:40", "Save a routine", "Save", "Notebook · 17 of 17",
+  ] {
+    choose(tab, target)
+  }
+
+  saved = tab.stored(:local, "butter-side-up")
+  tab.click("Wake up again")
+  wait(1m)
+  expect saved is not none and tab.stored(:local, "butter-side-up") == saved
+  expect tab.count(css(".routine")) == 4 and tab.is_visible("Tuesday no. 10")
+  woken = tab.screen()
+  tab.reload()
+  expect tab.screen() == woken
+}
