@@ -32,6 +32,15 @@ test "the timeline shows walks, overlaps and gaps that are too short" {
   expect approaches(book) == [:walk(2), :walk(0)]
 }
 
+test "the way into a routine is from the last step of whichever ends latest before it" {
+  lived = scripts.played(scripts.neighbourly)
+  var book = Playbook()
+  book.save("Lobby to roof", lived, 20, 26)
+  book.save("Clock", lived, 23, 23)
+  book.save("Trade", lived, 31, 31)
+  expect approaches(book) == [:walk(2), :overlaps("Lobby to roof"), :walk(3)]
+}
+
 test "a forgotten routine comes back once, in its old row" {
   var book = two_routines()
   boiler = book.routines[0]

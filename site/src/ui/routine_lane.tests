@@ -66,3 +66,30 @@ test "a double click forgets only one routine, and that can be undone" {
   tab.click("Undo")
   expect tab.texts(css(".routine .name")) == ["Boiler", "Rolls"]
 }
+
+test "a routine that has stopped runs again once it's moved to a later minute" {
+  tab = open_with_routines([("Rolls", 14, 14)])
+  tab.press_in("Start of Rolls", "left")
+  choose(tab, "Let it run")
+  expect tab.texts(css(".why")) == ["The rolls won’t be ready until 8:14."]
+  tab.press_in("Start of Rolls", "right")
+  tab.click("Skip to 8:40")
+  expect tab.count(css(".rolls.saved")) == 1 and tab.count(css(".remark")) == 0
+}
+
+test "a routine that's under way finishes, though another tab forgets it and saves its own" {
+  one = open_with_routines([("Chores", 10, 14)])
+  one.click("Let it run")
+  one.click("Pause")
+  other = player.open_game()
+  for target in ["Forget Chores", "Make tea", "Save a routine"] { other.click(target) }
+
+  one.click("Skip to 8:40")
+  expect one.count(css(".rolls.saved")) == 1
+  one.click("Save a routine")
+  other.click("Save")
+  one.click("Save")
+  other.click("Undo")
+  expect one.texts(css(".routine .name")) == ["Chores", "Make tea", "Rescue the rolls"]
+  expect other.texts(css(".routine .name")) == one.texts(css(".routine .name"))
+}
