@@ -28,6 +28,7 @@ pub type Day {
   claim if @running is some(routine) {
     every report in @reports { not is_same_run(report.routine, routine) }
   }
+  // No run is reported on twice.
   claim every later in 0..@reports.size {
     every earlier in 0..later {
       not is_same_run(@reports[earlier].routine, @reports[later].routine)
@@ -79,10 +80,8 @@ pub fn Day.new() -> Day {
 // A routine that has been moved since it ran has no report, and gets another go.
 pub fn Day.report_on(self, routine: Routine) -> Report? {
   claim every report: Report {
-    (result == report)
-      == (@reports.has(report)
-        and report.routine.id == routine.id
-        and report.routine.start == routine.start)
+    is_about_it = report.routine.id == routine.id and report.routine.start == routine.start
+    (result == report) == (@reports.has(report) and is_about_it)
   }
 
   @reports.first_where(report => is_same_run(report.routine, routine))
@@ -241,6 +240,7 @@ spec fn Day.work_left(self, plan: [Routine]) -> Int {
   2 * (clock.landing - @morning.now().minute) + unreported + Int(@running is not none)
 }
 
+// The morning is one minute longer, and that minute went on this step.
 spec fn took(before: Day, after: Day, step: Step) -> Bool {
   after.morning.turns.last() is some(turn)
     and turn.step == step

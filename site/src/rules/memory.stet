@@ -52,6 +52,12 @@ spec fn shows(turn: Turn, clue: Clue) -> Bool {
   }
 }
 
+spec fn are_noted(sightings: [Sighting], heard: [Scene], minute: Int) -> Bool {
+  every scene in heard {
+    scene.clue is none or any noted in sightings { noted.scene == scene and noted.minute == minute }
+  }
+}
+
 // Takes in one of the morning's turns, and returns the clues that are new.
 pub fn Knowledge.observe(edit self, lived: Morning, index: Int) -> List<Clue> {
   require 0 <= index < lived.turns.size
@@ -67,6 +73,7 @@ pub fn Knowledge.observe(edit self, lived: Morning, index: Int) -> List<Clue> {
     @sightings.has(sighting) or observed.scenes.has(sighting.scene)
   }
 
+  claim are_noted(@sightings, observed.scenes, observed.world.minute)
   claim @tuesdays_lived == old @tuesdays_lived + Int(observed.world.is_over())
   claim @winning_steps == if observed.world.is_won() { lived.steps() } else { old @winning_steps }
 
@@ -82,7 +89,9 @@ pub fn Knowledge.observe(edit self, lived: Morning, index: Int) -> List<Clue> {
   }
 
   @clues += news
-  for scene in turn.scenes {
+  for i, scene in turn.scenes {
+    invariant are_noted(@sightings, turn.scenes[..i], turn.world.minute)
+
     if scene.clue is none { continue }
     @sightings.retain(sighting => sighting.scene != scene)
     @sightings.push(Sighting { scene, minute: turn.world.minute, place: scene.place(turn.world) })
