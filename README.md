@@ -19,12 +19,16 @@ been tried only in Chromium.
 - **Remember.** Clues go in the notebook, which also has hints. Some give you new things to try.
 - **Rehearse.** *Save a routine* keeps any stretch of this morning. On later Tuesdays you set off
   for its first step at the last minute, and it runs itself. Drag it to another time, untick it to
-  leave it out, or press *Take over* to call it off for one morning.
+  leave it out, or press *Take over* to call it off for one morning. If you spend your last free
+  minute walking away from it, you'll be late, and it will stop and say so.
 - **Win,** in one of several ways, and *Take a bow* to see that morning retold, with a waltz.
 
-The notebook and the routines are kept in the browser. A reload starts the morning again.
+The notebook and the routines are kept in the browser. A reload starts the morning again. A deed's
+time, in the notebook as in the diary, is what the clock showed when you began it.
 
 ## The rules that it keeps
+
+A proof is about calls that don't panic, and none is about what the page draws.
 
 ### The same actions at the same minutes make the same morning
 
@@ -33,36 +37,64 @@ are. No morning goes past 8:40, or holds a step whose requirements weren't met.
 
 ### Only knowledge and routines survive a reset
 
-**Proved:** a new day has no steps, no running routine and no reports. Learning never loses a clue.
+Knowledge includes when and where you heard things, how many Tuesdays you've finished, and your
+latest win.
 
-**Only tested:** that the page really starts a new day when you wake or reload, and keeps the
-notebook and the routines. Knowledge includes when and where you heard things, how many Tuesdays
-you've finished, and your latest win.
+**Proved,** with the first three relying on Stet's experimental model of a page:
+- Waking puts the building back as it is at 8:10, with the clock stopped, and with no steps, running
+  routine, reports or unfinished walk. It doesn't touch what's saved.
+- The page saves only when it takes notes on a minute, edits a routine or starts afresh.
+- It starts afresh only after you've answered yes to a question.
+- Taking notes on a minute adds just the clues that you were shown, and loses none. It keeps the
+  latest time at which each scene with a clue was heard, counts a Tuesday at 8:40, and replaces your
+  win only with another.
+
+**Only tested:** that *Wake up again* wakes you, that notes are taken once on each minute, and that
+what's saved is read back after a reload. One test checks that waking after a busy morning shows the
+same text as a reload, which covers what the views keep for themselves.
 
 ### A routine stops and explains itself at the first step that no longer works
 
-**Proved:**
+**Proved, about the timeline:**
 - A saved routine holds exactly the stretch that was chosen, at the minutes when it was done.
-- If a routine's step can't be taken, the routine stops there, and the morning is unchanged. Its
-  earlier steps were all taken at their minutes, and the requirement that it names didn't hold.
+- Moving or unticking one changes only its start or its tick. Forgetting removes only that one, and
+  undoing that puts it back as it was, in its old row.
+- No two routines share an id, and no edit frees an old id for a new routine.
+- The plan for the clock has just the ticked routines, with the sooner first, or the older in a tie.
+
+**Proved, about the morning:**
+- A routine that has begun has each minute until it ends or stops. Otherwise the next in the plan
+  does, from the last minute at which you could set off, and each minute's walk takes you nearer. In
+  any other minute your own step is taken, if it can be.
+- If a routine's step can be taken, it is, once any other that starts then has been told to give way.
+- If it can't, the routine stops there, and the morning is unchanged. Its earlier steps were all
+  taken at their minutes, and the requirement that it names didn't hold.
+- If a routine says that you're busy with another, that one had reached the same minute, with a step
+  that could be taken. The clock pauses there, so you may still call that one off too.
+- The clock never says that you took over. Taking over calls off just the routine that has the minute.
 - A routine that has stopped doesn't run again that morning, unless it's moved to a new time.
 - The clock never passes a routine's start without running it or reporting on it, and none is
-  dropped halfway without a report.
+  dropped halfway without a report. No earlier minute or report is ever changed.
+- Skipping always gets the morning to 8:40, with a report on each routine that was yet to start.
 
-**Only tested:** which routines the timeline hands to the clock, that one goes on while it can, which
-requirements each deed has, the words of the explanations, the walk to a routine's first step, and
-overlaps. If two routines overlap, the one that began first goes on, or the older one in a tie, and
-the other stops and says so.
+**Checked when a save is read:** that its routines fit in the morning, and that their ids are in
+order and below the next one. A save that fails gives a new game.
+
+**Only tested:** that the page hands the plan to the clock and each edit to the right routine, that
+starting afresh keeps old ids out of use, which requirements each deed has, the words of the
+explanations, the timeline's warnings, and play in two tabs. Each kind of refusal is read in a test
+that gets there by a player's steps.
 
 ### The puzzle
 
 **Proved:** the toast lands butter side up exactly when Mr Pell is up the ladder and isn't jogged.
 
 **Only tested:** that it can be won, in two ways that were worked out by hand, and that each hint
-leads to its clue. One test tries every step in every world that can be reached, merging those that
-differ only in times that no longer matter. It checks that no person skips a floor, and that no
-morning is won with a slam, a startled dog or a hungry pigeon. All that the page draws and handles
-is only tested. No test listens to the waltz.
+leads to its clue. Each time in the notebook's notes is found by playing, and compared with the words.
+One test tries every step in every world that can be reached, merging those that differ only in
+times that no longer matter. It checks that no person skips a floor, that each scene's star is in
+the building, and that no morning is won with a slam, a startled dog or a hungry pigeon. What the
+page draws, and how it handles clicks and keys, is only tested. No test listens to the waltz.
 
 ## The code
 
