@@ -46,7 +46,8 @@ pub fn Morning.now(self) -> World { world_after(@turns, @turns.size) }
 
 pub fn Morning.at(self, minute: Int) -> World {
   require clock.waking <= minute <= @now().minute
-  claim result == if minute == clock.waking { World {} } else { @turns[minute - clock.waking - 1].world }
+  claim result
+    == if minute == clock.waking { World {} } else { @turns[minute - clock.waking - 1].world }
 
   world_after(@turns, minute - clock.waking)
 }

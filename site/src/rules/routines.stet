@@ -16,6 +16,7 @@ pub fn Routine.end(self) -> Int { @start + @steps.size }
 // How long it takes to get from a place to one where the first step can be taken.
 pub fn Routine.minutes_from(self, place: Place) -> Int {
   claim result >= 0
+
   // A step's first need is about where you are.
   claim (result == 0) == @steps[0].needs()[0].holds(World { you: place })
 
