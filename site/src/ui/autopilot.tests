@@ -62,3 +62,20 @@ test "a walk that a routine interrupts is dropped" {
   choose(tab, "Go to the boiler room")
   expect time(tab) == "8:15" and tab.texts(css(".here h2")) == ["Bakery"]
 }
+
+test "going to wait for a noise doesn't make you late for a routine, and is taken up after it" {
+  tab = open_with_routines([("Rolls", 14, 14)])
+  for target in [
+    "Run Rolls",
+    "Skip to 8:40",
+    "Wake up again",
+    "Run Rolls",
+    "Make tea",
+    "“Creeeak” at 8:21, on the roof.",
+  ] {
+    choose(tab, target)
+  }
+
+  expect tab.texts(css(".remark")) == [] and tab.count(css(".rolls.saved")) == 1
+  expect time(tab) == "8:21" and tab.texts(css(".here h2")) == ["Roof"]
+}
