@@ -134,6 +134,10 @@ spec fn Day.is_next(self, plan: [Routine], routine: Routine) -> Bool {
   }
 }
 
+spec fn Day.can_get_to(self, routine: Routine) -> Bool {
+  @morning.now().minute + routine.minutes_from(@morning.now().you) <= routine.start
+}
+
 pub fn Day.cue(self, plan: [Routine]) -> Cue? {
   // A routine that has stopped stays stopped.
   claim if result is some(cue) { @report_on(cue.routine()) is none }
@@ -177,6 +181,15 @@ pub fn Day.advance(edit self, plan: [Routine], wish: Step) {
 
   // Nor is one dropped halfway without a word.
   claim if old @running is some(routine) { @running == routine or @report_on(routine) is not none }
+
+  // If there's time to get to the next routine, there still is afterwards, whatever you wish.
+  claim every routine in plan {
+    if old @running is none and routines.is_in_order(plan) and (old self).is_next(plan, routine) {
+      if old @morning.now().minute < routine.start and (old self).can_get_to(routine) {
+        @can_get_to(routine)
+      }
+    }
+  }
 
   // A step that can't be taken stops its routine there and then, and changes nothing.
   claim if old @cue(plan) is some(:perform(routine)) {
