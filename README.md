@@ -19,8 +19,8 @@ been tried only in Chromium.
 - **Remember.** Clues go in the notebook, which also has hints. Some give you new things to try.
 - **Rehearse.** *Save a routine* keeps any stretch of this morning. On later Tuesdays you set off
   for its first step at the last minute, and it runs itself. Drag it to another time, untick it to
-  leave it out, or press *Take over* to call it off for one morning. If you spend your last free
-  minute walking away from it, you'll be late, and it will stop and say so.
+  leave it out, or press *Take over* to call it off for one morning. You can't take a walk that would
+  make you late for it.
 - **Win,** in one of several ways, and *Take a bow* to see that morning retold, with a waltz.
 
 The notebook and the routines are kept in the browser. A reload starts the morning again. A deed's

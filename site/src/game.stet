@@ -48,6 +48,11 @@ pub fn steps_done(routine: Routine) -> Int { @today.day.steps_done(routine) }
 
 pub fn explain(report: Report) -> Text { @today.day.explain(report) }
 
+// The routine that you'd be late for, if you spent this minute walking to `goal`.
+pub fn missed_by_going(goal: Place) -> Routine? {
+  @today.day.missed_from(@plan, @now.you.toward(goal))
+}
+
 pub fn wake() {
   // Nothing is left of the morning before.
   claim @today == Today {}
@@ -121,8 +126,11 @@ fn begin(errand: Errand) {
 }
 
 fn errand_step() -> Step {
-  place = @now.you.toward(@today.errand.goal else @now.you)
-  Step { deed: if place == @now.you { :wait } else { :walk }, place }
+  if @today.errand.goal is some(goal) and goal != @now.you and missed_by_going(goal) is none {
+    Step { deed: :walk, place: @now.you.toward(goal) }
+  } else {
+    Step { deed: :wait, place: @now.you }
+  }
 }
 
 fn is_errand_done() -> Bool {

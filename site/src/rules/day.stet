@@ -3,6 +3,7 @@ import ./clock
 import ./deeds { Step }
 import ./morning { Morning }
 import ./needs { Need }
+import ./places { Place }
 import ./routines { Routine }
 
 pub type Outcome = finished | unmet(Need) | busy_with(other: Routine) | taken_over
@@ -138,6 +139,15 @@ spec fn Day.can_get_to(self, routine: Routine) -> Bool {
   @morning.now().minute + routine.minutes_from(@morning.now().you) <= routine.start
 }
 
+// Your own step has to be possible, and to leave time to get to the next routine.
+spec fn Day.allows(self, plan: [Routine], wish: Step) -> Bool {
+  wish.first_unmet(@morning.now()) is none and every routine in plan {
+    if @is_next(plan, routine) {
+      routine.minutes_from(wish.place) < routine.start - @morning.now().minute
+    }
+  }
+}
+
 pub fn Day.cue(self, plan: [Routine]) -> Cue? {
   // A routine that has stopped stays stopped.
   claim if result is some(cue) { @report_on(cue.routine()) is none }
@@ -162,9 +172,18 @@ pub fn Day.cue(self, plan: [Routine]) -> Cue? {
   if @running is some(routine) { return :perform(routine) }
   if plan.first_where(routine => @is_due(routine)) is some(routine) { return :perform(routine) }
 
-  now = @morning.now()
-  next = try plan.first_where(routine => routine.start > now.minute and @report_on(routine) is none)
+  (now, next) = (@morning.now(), try @upcoming(plan))
   if now.minute + next.minutes_from(now.you) >= next.start { :set_off(next) } else { none }
+}
+
+fn Day.upcoming(self, plan: [Routine]) -> Routine? {
+  plan.first_where(routine => routine.start > @morning.now().minute and @report_on(routine) is none)
+}
+
+// The routine that you'd be late for, if this minute ended at that place.
+pub fn Day.missed_from(self, plan: [Routine], place: Place) -> Routine? {
+  next = try @upcoming(plan)
+  if @morning.now().minute + 1 + next.minutes_from(place) > next.start { next } else { none }
 }
 
 // Lives the next minute, by the timeline if it has a cue, and otherwise by the player's wish. If a
@@ -216,8 +235,8 @@ pub fn Day.advance(edit self, plan: [Routine], wish: Step) {
 
   // With no routine's step to take, you walk a minute nearer to the next, or else do as you wish.
   claim if old @cue(plan) is some(:set_off(routine)) { walked_toward(old self, self, routine) }
-  claim if old @cue(plan) is none {
-    if wish.first_unmet(old @morning.now()) is none {
+  claim if old @cue(plan) is none and routines.is_in_order(plan) {
+    if (old self).allows(plan, wish) {
       took(old self, self, wish)
     } else {
       identical(@morning, old @morning)
@@ -227,7 +246,8 @@ pub fn Day.advance(edit self, plan: [Routine], wish: Step) {
   claim if old @cue(plan) is not some(:perform(_)) { @running is none and @reports == old @reports }
 
   // Unless it's your own wish that's refused, a minute passes or a routine is reported on.
-  claim if old @cue(plan) is not none or wish.first_unmet(old @morning.now()) is none {
+  spec is_wait = wish == Step { deed: :wait, place: old @morning.now().you }
+  claim if old @cue(plan) is not none or is_wait or took(old self, self, wish) {
     @work_left(plan) < (old self).work_left(plan)
   }
 
@@ -240,7 +260,7 @@ pub fn Day.advance(edit self, plan: [Routine], wish: Step) {
       place = @morning.now().you.toward(routine.steps[0].place)
       _ = @morning.attempt(Step { deed: :walk, place })
     }
-    none => _ = @morning.attempt(wish)
+    none => if @missed_from(plan, wish.place) is none { _ = @morning.attempt(wish) }
   }
 }
 

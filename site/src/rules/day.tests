@@ -1,5 +1,6 @@
 import ./routines { Playbook }
 import ./scripts { Direction }
+import ./world { World }
 
 fn run_until(edit today: Day, book: Playbook, minute: Int) {
   while today.morning.now().minute < minute {
@@ -38,14 +39,16 @@ test "you walk between routines by yourself, and leave at the last minute" {
   expect steps == scripts.steps_of([:until(12), :go(:bakery), :act(:rescue_rolls), :until(40)])
 }
 
-test "your own last step can take you too far from a routine, which then says so" {
+test "a step that would take you too far from a routine is refused, and costs no time" {
   book = book_of([("Rolls", 14, 14)])
   var today = Day()
   run_until(edit today, book, 11)
   today.advance(book.plan(), Step { deed: :walk, place: :roof })
+  expect today.morning.now() == World { minute: 11 }
+  today.advance(book.plan(), Step { deed: :walk, place: :salon })
+  expect today.morning.now() == World { minute: 12, you: :salon }
   run_until(edit today, book, clock.landing)
-  expect stops(today)
-    == ["Rolls at 14: You need to be in the bakery, but you’re on the first landing."]
+  expect today.morning.now().rolls == :saved
 }
 
 test "a routine that works alone is broken by one that changes the residents' schedules" {

@@ -79,3 +79,17 @@ test "going to wait for a noise doesn't make you late for a routine, and is take
   expect tab.texts(css(".remark")) == [] and tab.count(css(".rolls.saved")) == 1
   expect time(tab) == "8:21" and tab.texts(css(".here h2")) == ["Roof"]
 }
+
+test "a walk ends where another floor would make you late, and the page says why" {
+  tab = open_with_routines([("Tea", 28, 28)])
+  choose(tab, "Wait until 8:25")
+  expect tab.count(css(".last-free-minute, .room:disabled")) == 0
+  choose(tab, "Go to the bakery")
+  expect time(tab) == "8:26" and tab.texts(css(".here h2")) == ["First landing"]
+  expect tab.texts(css(".last-free-minute")) == [
+    "“Tea” starts at 8:28, so there’s no time to go further from your flat unless you untick it.",
+  ]
+  expect tab.is_disabled("Go to the bakery") and tab.count(css(".room:disabled")) == 3
+  tab.click("Run Tea")
+  expect tab.count(css(".last-free-minute, .room:disabled")) == 0
+}

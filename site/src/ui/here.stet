@@ -2,7 +2,9 @@
 import ../art/people { Portrait }
 import ../art/symbols { DeedIcon }
 import ../game
+import ../rules/clock
 import ../rules/deeds { Deed, Step }
+import ../rules/places { Place }
 import ../rules/residents
 import ./autopilot { Autopilot }
 
@@ -32,8 +34,18 @@ pub view Here() {
       if @ideas.is_empty() {
         <p class="muted">"Nothing to do here yet. Wait and watch, or pick another room."</p>
       }
+      if not game.is_running { <LastFreeMinute/> }
     }
   </section>
+}
+
+// Says why some rooms can't be chosen.
+view LastFreeMinute() {
+  routine = Place.all.filter_map(place => game.missed_by_going(place)).first() else return
+
+  <p class="muted last-free-minute">
+    "“{routine.name}” starts at {clock.time(routine.start)}, so there’s no time to go further from {routine.steps[0].place.phrase} unless you untick it."
+  </p>
 }
 
 view DeedButton(deed: Deed) {
