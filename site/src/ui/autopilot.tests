@@ -93,3 +93,12 @@ test "a walk ends where another floor would make you late, and the page says why
   tab.click("Run Tea")
   expect tab.count(css(".last-free-minute, .room:disabled")) == 0
 }
+
+test "a routine isn't told that you're busy with one that's then called off before its step" {
+  tab = open_with_routines([("Boiler", 12, 12), ("Chores", 12, 14)])
+  choose(tab, "Let it run")
+  tab.click(each("Run Boiler", "Forget Boiler"))
+  tab.click("Skip to 8:40")
+  expect tab.has_text(css(".remark"), "busy with “Boiler”")
+  expect tab.count(css(".lived [aria-label='8:12 Kick the boiler']")) == 1
+}
