@@ -64,12 +64,9 @@ spec fn is_truthful(lived: Morning, report: Report) -> Bool {
   }
 }
 
-// The routine had got as far as that minute, and had a step for it that could be taken.
+// That minute was spent on one of the routine's steps.
 spec fn has_minute(lived: Morning, routine: Routine, minute: Int) -> Bool {
-  routine.start <= minute < routine.end()
-    and minute <= lived.now().minute
-    and was_followed(lived, routine, minute - routine.start)
-    and routine.steps[minute - routine.start].first_unmet(lived.at(minute)) is none
+  routine.start <= minute and was_followed(lived, routine, minute - routine.start + 1)
 }
 
 pub fn Day.new() -> Day {
