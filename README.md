@@ -65,12 +65,13 @@ same text as a reload, which covers what the views keep for themselves.
 **Proved, about the morning:**
 - A routine that has begun has each minute until it ends or stops. Otherwise the next in the plan
   does, from the last minute at which you could set off, and each minute's walk takes you nearer. In
-  any other minute your own step is taken, if it can be.
-- If a routine's step can be taken, it is, once any other that starts then has been told to give way.
+  any other minute your own step is taken, if it can be and wouldn't make you late.
+- If there's time to get to the next routine, no step takes that away. Moving or ticking one can
+  still leave too little time, and so can the routine before it.
+- If a routine's step can be taken, it is, and any other that starts then is told to give way.
 - If it can't, the routine stops there, and the morning is unchanged. Its earlier steps were all
   taken at their minutes, and the requirement that it names didn't hold.
-- If a routine says that you're busy with another, that one had reached the same minute, with a step
-  that could be taken. The clock pauses there, so you may still call that one off too.
+- If a routine says that you were busy with another, you did spend that minute on the other's step.
 - The clock never says that you took over. Taking over calls off just the routine that has the minute.
 - A routine that has stopped doesn't run again that morning, unless it's moved to a new time.
 - The clock never passes a routine's start without running it or reporting on it, and none is

@@ -147,7 +147,7 @@ fn tick(wish: Step) {
   @today.day.advance(@plan, wish)
   if @now.minute == minute { return pause() }
 
-  has_news = take_notes(@lived.turns.size - 1)
+  has_news = take_notes(@lived.turns.size - 1) or not @fresh_stops.is_empty()
   has_more_to_do = @cue is not none or not is_errand_done()
   @today.is_running = has_more_to_do and not has_news and not @now.is_over()
 }

@@ -95,16 +95,21 @@ pub fn Day.steps_done(self, routine: Routine) -> Int {
   @report_on(routine)?.done else 0
 }
 
-// The routines that have stopped since the clock last moved.
+// The routines that have just stopped: at this minute's step, or by losing the last one to another.
 pub fn Day.fresh_stops(self) -> List<Report> {
-  @reports.filter(report => report.is_stop() and report.minute() == @morning.now().minute)
+  minute = @morning.now().minute
+  @reports.filter(report => match report.outcome {
+    :unmet(_) => report.minute() == minute
+    :busy_with(_) => report.minute() == minute - 1
+    :finished | :taken_over => false
+  })
 }
 
 pub fn Day.explain(self, report: Report) -> Text {
   match report.outcome {
     :finished => "It ran to the end."
     :unmet(need) => need.explain(@morning.at(report.minute()))
-    :busy_with(other) => "You’re busy with “{other.name}”."
+    :busy_with(other) => "You were busy with “{other.name}”."
     :taken_over => "You took over."
   }
 }
@@ -183,10 +188,11 @@ pub fn Day.missed_from(self, plan: [Routine], place: Place) -> Routine? {
   if @morning.now().minute + 1 + next.minutes_from(place) > next.start { next } else { none }
 }
 
-// Lives the next minute, by the timeline if it has a cue, and otherwise by the player's wish. If a
-// routine stops instead, no time passes, so that the player can step in.
+// Lives the next minute, by the timeline if it has a cue, and otherwise by the player's wish. If
+// that step can't be taken, no time passes, so that the player can step in.
 pub fn Day.advance(edit self, plan: [Routine], wish: Step) {
   require not @morning.now().is_over()
+  proved require routines.is_in_order(plan)
 
   // The clock never passes a routine's start without running it or reporting on it.
   claim every routine in plan {
@@ -200,7 +206,7 @@ pub fn Day.advance(edit self, plan: [Routine], wish: Step) {
 
   // If there's time to get to the next routine, there still is afterwards, whatever you wish.
   claim every routine in plan {
-    if old @running is none and routines.is_in_order(plan) and (old self).is_next(plan, routine) {
+    if old @running is none and (old self).is_next(plan, routine) {
       if old @morning.now().minute < routine.start and (old self).can_get_to(routine) {
         @can_get_to(routine)
       }
@@ -218,21 +224,20 @@ pub fn Day.advance(edit self, plan: [Routine], wish: Step) {
     }
   }
 
-  // A step that can be taken is, once each other routine that starts now has been told to give way.
+  // A step that can be taken is, and each other routine that starts now gives way to it.
   claim if old @cue(plan) is some(:perform(routine)) {
     now = old @morning.now()
     if routine.steps[now.minute - routine.start].first_unmet(now) is none {
-      if any rival in plan { (old self).is_rival(rival, routine) } {
-        any rival in plan { gave_way(old self, self, rival, routine) }
-      } else {
-        went_on(old self, self, routine)
+      went_on(old self, self, routine) and every report: Report {
+        @reports.has(report)
+          == (old @reports.has(report) or (old self).is_owed(plan, routine, report))
       }
     }
   }
 
   // With no routine's step to take, you walk a minute nearer to the next, or else do as you wish.
   claim if old @cue(plan) is some(:set_off(routine)) { walked_toward(old self, self, routine) }
-  claim if old @cue(plan) is none and routines.is_in_order(plan) {
+  claim if old @cue(plan) is none {
     if (old self).allows(plan, wish) {
       took(old self, self, wish)
     } else {
@@ -281,25 +286,30 @@ spec fn went_on(before: Day, after: Day, routine: Routine) -> Bool {
   routine.steps.get(before.morning.now().minute - routine.start) is some(step)
     and took(before, after, step)
     and if after.morning.now().minute < routine.end() {
-      after.running == routine and after.reports == before.reports
+      after.running == routine
     } else {
-      report = Report { routine, done: routine.steps.size, outcome: :finished }
-      after.running is none and after.reports == before.reports + [report]
+      after.running is none
     }
+}
+
+// The reports that are made when this minute goes to the routine.
+spec fn Day.is_owed(self, plan: [Routine], routine: Routine, report: Report) -> Bool {
+  if report.routine == routine {
+    @morning.now().minute + 1 == routine.end()
+      and report.done == routine.steps.size
+      and report.outcome == :finished
+  } else {
+    plan.has(report.routine)
+      and @is_rival(report.routine, routine)
+      and report.done == 0
+      and report.outcome == :busy_with(routine)
+  }
 }
 
 spec fn Day.is_rival(self, rival: Routine, routine: Routine) -> Bool {
   rival.start == @morning.now().minute
     and @report_on(rival) is none
     and not is_same_run(rival, routine)
-}
-
-spec fn gave_way(before: Day, after: Day, rival: Routine, routine: Routine) -> Bool {
-  report = Report { routine: rival, done: 0, outcome: :busy_with(routine) }
-  before.is_rival(rival, routine)
-    and identical(after.morning, before.morning)
-    and after.running == before.running
-    and after.reports == before.reports + [report]
 }
 
 spec fn walked_toward(before: Day, after: Day, routine: Routine) -> Bool {
@@ -309,6 +319,7 @@ spec fn walked_toward(before: Day, after: Day, routine: Routine) -> Bool {
 }
 
 fn Day.perform(edit self, routine: Routine, plan: [Routine]) {
+  proved require routines.is_in_order(plan)
   proved require @running == routine or (@running is none and @is_due(routine))
 
   now = @morning.now()
@@ -318,14 +329,12 @@ fn Day.perform(edit self, routine: Routine, plan: [Routine]) {
     return @close(Report { routine, done, outcome: :unmet(need) })
   }
 
-  // The routine that began first keeps your hands.
-  if plan.first_where(other => @is_due(other) and not is_same_run(other, routine)) is some(rival) {
-    @reports.push(Report { routine: rival, done: 0, outcome: :busy_with(routine) })
-    return
-  }
-
+  // The routine that began first keeps your hands. Its rivals are told only as the minute is spent,
+  // since until then it could be called off.
+  rivals = plan.filter(other => @is_due(other) and not is_same_run(other, routine))
   @running = none
   _ = @morning.attempt(step)
+  @reports += rivals.map(rival => Report { routine: rival, done: 0, outcome: :busy_with(routine) })
   if done + 1 < routine.steps.size {
     @running = routine
   } else {
@@ -342,6 +351,7 @@ fn Day.close(edit self, report: Report) {
 
 // Lets the routines run, and waits in between.
 pub fn Day.skip_to_end(edit self, plan: [Routine]) {
+  proved require routines.is_in_order(plan)
   claim terminates
   claim never panics
   claim @morning.now().is_over() and @running is none

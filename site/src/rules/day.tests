@@ -71,9 +71,9 @@ test "a routine takes no step after the one that stopped it" {
 
 test "of two routines that overlap, the one that began first goes on" {
   expect stops(hands_off(book_of([("B", 14, 14), ("A", 12, 16)])))
-    == ["B at 14: You’re busy with “A”."]
+    == ["B at 14: You were busy with “A”."]
   expect stops(hands_off(book_of([("A", 12, 12), ("B", 12, 14)])))
-    == ["B at 12: You’re busy with “A”."]
+    == ["B at 12: You were busy with “A”."]
 }
 
 test "a routine that stops leaves its minute to another" {

@@ -40,8 +40,9 @@ test "an overlap is marked before it's run, and explained when it is" {
   tab = open_with_routines([("Rolls", 14, 18), ("Swap", 16, 16)])
   expect tab.texts(css(".remark")) == ["Overlaps “Rolls”."]
   choose(tab, "Let it run")
-  expect tab.texts(css(".why")) == ["You’re busy with “Rolls”."]
-  expect tab.is_visible("Step 3 of 5: Swap a roll for the shoe")
+  expect tab.texts(css(".why")) == ["You were busy with “Rolls”."]
+  expect tab.is_visible("“Swap” stopped at 8:16") and time(tab) == "8:17"
+  expect tab.is_visible("Step 4 of 5: Walk to Juno’s room")
   choose(tab, "Carry on")
   expect tab.count(css(".cell.done")) == 5
 }
@@ -101,4 +102,12 @@ test "a routine isn't told that you're busy with one that's then called off befo
   tab.click("Skip to 8:40")
   expect tab.has_text(css(".remark"), "busy with “Boiler”")
   expect tab.count(css(".lived [aria-label='8:12 Kick the boiler']")) == 1
+}
+
+test "each routine that gives way has a notice, until the clock next moves" {
+  tab = open_with_routines([("Boiler", 12, 12), ("Chores", 12, 14), ("More", 12, 18)])
+  choose(tab, "Let it run")
+  expect tab.texts(css(".stop b")) == ["“Chores” stopped at 8:12", "“More” stopped at 8:12"]
+  tab.click("Wait a minute")
+  expect time(tab) == "8:14" and tab.count(css(".stop")) == 0
 }
