@@ -37,3 +37,11 @@ test "a block, the walk to it and a pin are each under their own minute" {
     expect (tab.bounding_box(target).x - tab.bounding_box("Wait until 8:{minute}").x).abs() < 6.0
   }
 }
+
+test "the ruler stops at its minute in the middle of a routine, so that you can take over there" {
+  tab = player.open_with_routines([("All", 12, 33)])
+  choose(tab, "Wait until 8:20")
+  expect time(tab) == "8:20" and tab.is_visible("Step 9 of 22: Take the ladder")
+  choose(tab, "Carry on")
+  expect time(tab) == "8:34"
+}
