@@ -45,3 +45,15 @@ test "the ruler stops at its minute in the middle of a routine, so that you can 
   choose(tab, "Carry on")
   expect time(tab) == "8:34"
 }
+
+test "the ruler stops at every minute, whether you're free, setting off or in a routine" {
+  set_time_limit(120s)
+  tab = player.open_with_routines([("Shoe", 12, 18), ("Clock", 20, 23), ("The rest", 26, 33)])
+  for minute in each(11..=13)..40 by 3 {
+    choose(tab, "Wait until 8:{minute}")
+    expect time(tab) == "8:{minute}"
+  }
+
+  choose(tab, "Let it run")
+  expect tab.is_visible("Take a bow")
+}
