@@ -137,7 +137,8 @@ fn is_errand_done() -> Bool {
   errand_step().deed == :wait and @now.minute >= @today.errand.until
 }
 
-// The clock stops whenever there's something new to read, or nothing left to do.
+// The clock stops at the minute that you asked for, and whenever there's something new to read or
+// nothing left to do.
 fn tick(wish: Step) {
   if @now.is_over() { return }
   minute = @now.minute
@@ -149,7 +150,8 @@ fn tick(wish: Step) {
 
   has_news = take_notes(@lived.turns.size - 1) or not @fresh_stops.is_empty()
   has_more_to_do = @cue is not none or not is_errand_done()
-  @today.is_running = has_more_to_do and not has_news and not @now.is_over()
+  is_time_up = @now.minute == @today.errand.until or @now.is_over()
+  @today.is_running = has_more_to_do and not has_news and not is_time_up
 }
 
 // Returns whether that turn of the morning held a new clue.
