@@ -82,3 +82,13 @@ test "after a busy morning, waking shows just what a reload does, and changes no
   tab.reload()
   expect tab.screen() == woken
 }
+
+test "one Enter too many on “Wait a minute” doesn't throw the morning away" {
+  tab = open_game()
+  tab.click("Make tea")
+  choose(tab, "Wait until 8:38")
+  tab.focus("Wait a minute")
+  for _ in 0..3 { tab.press("enter") }
+
+  expect time(tab) == "8:40" and not tab.is_disabled("Save a routine")
+}
