@@ -92,3 +92,16 @@ test "one Enter too many on “Wait a minute” doesn't throw the morning away" 
 
   expect time(tab) == "8:40" and not tab.is_disabled("Save a routine")
 }
+
+test "whichever control gets you to 8:40, its key does nothing more, and Tab leads on" {
+  set_time_limit(120s)
+  (last, way_on) = each((14, "Wake up again"), (33, "Take a bow"))
+  tab = player.open_with_routines([("Chores", 12, last)])
+  choose(tab, "Wait until 8:39")
+  tab.press_in(each("Wait a minute", "Let it run", "Skip to 8:40", "Go to the lobby"), "enter")
+  for key in ["enter", "space"] { tab.press(key) }
+
+  expect tab.is_visible(way_on)
+  tab.press("tab")
+  expect tab.is_focused(way_on)
+}
