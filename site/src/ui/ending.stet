@@ -6,26 +6,23 @@ import ../rules/world { World }
 import ../words/verdict
 
 pub view Ending(on.bow) {
-  <Landing now={game.now}>
+  // No button gets the focus, since a key that was meant for the clock would press it.
+  <Landing now={game.now} tabindex="-1" autofocus>
     <p>{verdict.reason(game.now)}</p>
     if game.now.is_won() {
-      <button class="primary" autofocus on.click={on.bow()}>
+      <button class="primary" on.click={on.bow()}>
         <Icon name={icons.drama}/>"Take a bow"
       </button>
     }
-    <button
-      class.primary={not game.now.is_won()}
-      autofocus={not game.now.is_won()}
-      on.click={game.wake()}
-    >
+    <button class.primary={not game.now.is_won()} on.click={game.wake()}>
       <Icon name={icons.alarm_clock}/>"Wake up again"
     </button>
   </Landing>
 }
 
-pub view Landing(now: World, children: view()) {
+pub view Landing(now: World, children: view(), ...section) {
   <div class="ending">
-    <section aria-label="8:40">
+    <section aria-label="8:40" ...>
       <Fall now={now}/>
       <div>
         <h2>{verdict.headline(now)}</h2>
