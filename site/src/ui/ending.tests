@@ -75,6 +75,7 @@ test "after a busy morning, waking shows just what a reload does, and changes no
 
   saved = tab.stored(:local, "butter-side-up")
   tab.click("Wake up again")
+  tab.hover(css("h1"))  // A room shows how far it is while the pointer's left over it.
   wait(1m)
   expect saved is not none and tab.stored(:local, "butter-side-up") == saved
   expect tab.count(css(".routine")) == 4 and tab.is_visible("Tuesday no. 10")
