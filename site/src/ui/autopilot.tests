@@ -111,3 +111,9 @@ test "each routine that gives way has a notice, until the clock next moves" {
   tab.click("Wait a minute")
   expect time(tab) == "8:14" and tab.count(css(".stop")) == 0
 }
+
+test "a double click takes over only one routine" {
+  tab = open_with_routines([("Boiler", 12, 12), ("Chores", 12, 14)])
+  tab.double_click("Take over")
+  expect tab.is_visible("On the way to “Chores”")
+}
