@@ -117,3 +117,29 @@ test "a double click takes over only one routine" {
   tab.double_click("Take over")
   expect tab.is_visible("On the way to “Chores”")
 }
+
+test "a double click on what can't be taken back does just what a click does" {
+  set_time_limit(120s)
+  (minute, target) = each(
+    (12, "Carry on"),
+    (12, "Wait until 8:16"),
+    (12, "“ICE, Gus!” at 8:15, in the lobby."),
+    (11, "Take over"),
+    (11, "Skip to 8:40"),
+    (13, "Go to the roof"),
+  )
+  var screens = List<Text>()
+  for is_double in [false, true] {
+    tab = open_with_routines([("Boiler", 12, 12), ("Chores", 12, 14)])
+    for earlier in ["Skip to 8:40", "Wake up again", "Wait until 8:{minute}"] {
+      choose(tab, earlier)
+    }
+
+    if is_double { tab.double_click(target) } else { tab.click(target) }
+    wait(5s)
+    screens.push(tab.texts(css(".clock, .stop, .here, .routine")).join(" | "))
+    tab.close()
+  }
+
+  expect screens[0] == screens[1]
+}
