@@ -3,6 +3,7 @@ import icons { Icon }
 import ../game
 import ../rules/clock
 import ../rules/day { Cue, Report }
+import ./once_button { OnceButton }
 
 pub view Autopilot(cue: Cue) {
   <div class="autopilot">
@@ -18,11 +19,11 @@ pub view Autopilot(cue: Cue) {
       }
     }
     <div class="row">
-      <button class="small" on.click={game.take_over()}>
+      <OnceButton class="small" on.press={game.take_over()}>
         <Icon name={icons.hand}/>"Take over"
-      </button>
+      </OnceButton>
       if not game.is_running {
-        <button class="small primary" on.click={game.carry_on()}>"Carry on"</button>
+        <OnceButton class="small primary" on.press={game.carry_on()}>"Carry on"</OnceButton>
       }
     </div>
   </div>

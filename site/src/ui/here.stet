@@ -7,6 +7,7 @@ import ../rules/deeds { Deed, Step }
 import ../rules/places { Place }
 import ../rules/residents
 import ./autopilot { Autopilot }
+import ./once_button { OnceButton }
 
 pub view Here() {
   live ideas = game.knowledge.ideas(game.now)
@@ -56,9 +57,8 @@ view DeedButton(deed: Deed) {
       <DeedIcon deed={deed}/><span>{deed.label}<small>{need.explain(game.now)}</small></span>
     </p>
   } else {
-    // The second half of a double click would spend another minute.
-    <button class="deed" on.click={if event.click_count < 2 { game.act(deed) }}>
+    <OnceButton class="deed" on.press={game.act(deed)}>
       <DeedIcon deed={deed}/>{deed.label}
-    </button>
+    </OnceButton>
   }
 }

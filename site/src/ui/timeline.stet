@@ -6,6 +6,7 @@ import ../game
 import ../rules/clock
 import ../rules/clues
 import ../rules/memory { Sighting }
+import ./once_button { OnceButton }
 import ./routine_lane { RoutineLane }
 import ./track { Span, Track }
 
@@ -30,16 +31,16 @@ view Ruler() {
     <p>"Wait until…"</p>
     <div class="track">
       for minute in clock.waking..clock.landing {
-        <button
+        <OnceButton
           class="plain"
           class.fifth={minute % 5 == 0}
           aria-label="Wait until {clock.time(minute)}"
           aria-current={if minute == game.now.minute { "time" } else { "false" }}
           disabled={minute <= game.now.minute}
-          on.click={game.wait_until(minute)}
+          on.press={game.wait_until(minute)}
         >
           if minute % 5 == 0 { {clock.time(minute)} } else { "{minute}" }
-        </button>
+        </OnceButton>
       }
     </div>
   </div>
@@ -73,15 +74,15 @@ view Pin(sighting: Sighting) {
 
   live offer = if @is_ahead { " Click to go and wait for it." } else { "" }
 
-  <button
+  <OnceButton
     class="plain pin"
     class.mystery={not @is_understood}
     aria-label={@label}
     data-tip="{@label}{@note}{@offer}"
-    on.click={if @is_ahead { game.attend(sighting.place, sighting.minute) }}
+    on.press={if @is_ahead { game.attend(sighting.place, sighting.minute) }}
   >
     if @is_understood { <Portrait resident={sighting.scene.star}/> } else { "?" }
-  </button>
+  </OnceButton>
 }
 
 view Lived(on.save) {
