@@ -93,3 +93,12 @@ test "a routine that's under way finishes, though another tab forgets it and sav
   expect one.texts(css(".routine .name")) == ["Chores", "Make tea", "Rescue the rolls"]
   expect other.texts(css(".routine .name")) == one.texts(css(".routine .name"))
 }
+
+test "the keyboard can find out a routine's whole name, and its steps" {
+  tab = open_with_routines([("Rolls, and then the shoe", 14, 16)])
+  tab.press_in("Forget Rolls, and then the shoe", "tab")
+  test_tabs.wait(1s)
+  expect tab.texts(css("[role=tooltip]")) == [
+    "Rolls, and then the shoe: 8:14 Rescue the rolls · 8:15 Walk to the first landing · 8:16 Swap a roll for the shoe",
+  ]
+}
