@@ -126,3 +126,15 @@ test "clicking at random breaks nothing" {
   tab = player.open_with_routines([("Shoe", 14, 18), ("Clock", each(16, 20, 22), 23)])
   tab.run_random_steps(60)
 }
+
+test "whatever has a tooltip takes the focus, or is part of something with one that does" {
+  tab = player.open_with_routines([("Boiler", 12, 12), ("The rest", 14, 33)])
+  tab.click("Skip to 8:40")
+
+  // The save dialog lists today's steps, the side panel says when you're on the way to a routine,
+  // and a routine's name is in its block's tooltip.
+  told_elsewhere = ".lived .cell, .approach, .routine .name"
+  reachable = "button, input, [tabindex='0'], [tabindex='0'][data-tip] *"
+  expect tab.count(css(".here [data-tip]")) == 1
+  expect tab.count(css("[data-tip]:not({reachable}, {told_elsewhere})")) == 0
+}
