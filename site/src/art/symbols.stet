@@ -29,8 +29,10 @@ pub view DeedIcon(deed: Deed) {
   <Icon name={symbol(deed)}/>
 }
 
+pub fn caption(step: Step, minute: Int) -> Text { "{clock.time(minute)} {step.describe()}" }
+
 pub view StepCell(step: Step, minute: Int, ...span) {
-  live label = "{clock.time(minute)} {step.describe()}"
+  live label = caption(step, minute)
 
   <span
     class="cell"

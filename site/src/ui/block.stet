@@ -8,6 +8,13 @@ import ./track { Span }
 // Where the pointer took hold of a block, and the start that it has been pulled to.
 pub data Drag { from_x: F64, start: Int }
 
+// The mouse can point at each step, but the keyboard's focus is on the whole block.
+fn in_words(routine: Routine) -> Text {
+  steps =
+    List.filled_by(routine.steps.size, i => symbols.caption(routine.steps[i], routine.start + i))
+  "{routine.name}: {steps.join(" · ")}"
+}
+
 pub view Block(routine: Routine, edit drag: Drag?) {
   live done = game.steps_done(routine)
   live is_stopped = game.report_on(routine) is some(report) and report.is_stop()
@@ -43,6 +50,7 @@ pub view Block(routine: Routine, edit drag: Drag?) {
     aria-valuemax={clock.landing - routine.steps.size}
     aria-valuenow={@start}
     aria-valuetext={clock.time(@start)}
+    data-tip={in_words(routine)}
     on.pointerdown={grab(event)}
     on.pointermove={pull(event)}
     on.pointerup={let_go()}

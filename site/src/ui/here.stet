@@ -16,7 +16,12 @@ pub view Here() {
     <header>
       <h2>{game.now.you.title}</h2>
       for resident in residents.present(game.now, game.now.you) {
-        <span role="img" aria-label={resident.title} data-tip="{resident.title}, {resident.role}">
+        <span
+          role="img"
+          tabindex="0"
+          aria-label={resident.title}
+          data-tip="{resident.title}, {resident.role}"
+        >
           <Portrait resident={resident}/>
         </span>
       }
