@@ -54,3 +54,12 @@ test "a routine that's saved after starting afresh doesn't get an old one's repo
   expect one.texts(css(".routine .name")) == ["Make tea"]
   expect one.texts(css(".remark")).is_empty() and one.is_visible("“Make tea” is running")
 }
+
+test "a tab that's at 8:40 is on its first Tuesday once another has started afresh" {
+  one = open_game()
+  one.click("Skip to 8:40")
+  other = open_game()
+  for target in ["Help", "Start afresh…", "Forget it all"] { other.click(target) }
+
+  expect one.texts(css(".clock small")) == ["Tuesday no. 1"]
+}
