@@ -32,9 +32,7 @@ pub live now = @lived.now()
 pub live cue = @today.day.cue(@plan)
 pub live fresh_stops = @today.day.fresh_stops()
 pub live is_running = @today.is_running
-
-// The morning that has just ended is already counted among those lived.
-pub live tuesday_number = @knowledge.tuesdays_lived + (if @now.is_over() { 0 } else { 1 })
+pub live tuesday_number = @knowledge.tuesday_number(@now)
 
 pub fn clues_found_at(minute: Int) -> List<Clue> {
   @today.discoveries.filter(it => it.minute == minute).map(it => it.clue)
