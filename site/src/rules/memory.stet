@@ -102,11 +102,12 @@ pub fn Knowledge.observe(edit self, lived: Morning, index: Int) -> List<Clue> {
   news
 }
 
-// The morning that has just ended is already counted among those lived.
+// The morning that has just ended is already counted among those lived, unless another tab has
+// started afresh since.
 pub fn Knowledge.tuesday_number(self, now: World) -> Int {
   claim result >= 1
 
-  @tuesdays_lived + (if now.is_over() { 0 } else { 1 })
+  max(1, @tuesdays_lived + (if now.is_over() { 0 } else { 1 }))
 }
 
 pub fn Knowledge.understands(self, scene: Scene) -> Bool {
