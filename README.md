@@ -45,9 +45,9 @@ latest win.
   routine, reports or unfinished walk. It doesn't touch what's saved.
 - The page saves only when it takes notes on a minute, edits a routine or starts afresh.
 - It starts afresh only after you've answered yes to a question.
-- Taking notes on a minute adds just the clues that you were shown, and loses none. It keeps the
-  latest time at which each scene with a clue was heard, counts a Tuesday at 8:40, and replaces your
-  win only with another.
+- Taking notes on a minute adds just the clues that you were shown, and loses none. It keeps just the
+  latest time and place at which each scene with a clue was heard, counts a Tuesday at 8:40, and
+  replaces your win only with another.
 
 **Only tested:** that *Wake up again* wakes you, that notes are taken once on each minute, and that
 what's saved is read back after a reload. One test checks that waking after a busy morning shows the

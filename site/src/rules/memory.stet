@@ -58,6 +58,22 @@ spec fn are_noted(sightings: [Sighting], heard: [Scene], minute: Int) -> Bool {
   }
 }
 
+// What was just heard is noted only at this time and its own place, and nothing else is added.
+spec fn are_up_to_date(
+  sightings: [Sighting],
+  before: [Sighting],
+  heard: [Scene],
+  now: World,
+) -> Bool {
+  every noted in sightings {
+    if heard.has(noted.scene) and noted.scene.clue is not none {
+      noted.minute == now.minute and noted.place == noted.scene.place(now)
+    } else {
+      before.has(noted)
+    }
+  }
+}
+
 // Takes in one of the morning's turns, and returns the clues that are new.
 pub fn Knowledge.observe(edit self, lived: Morning, index: Int) -> List<Clue> {
   require 0 <= index < lived.turns.size
@@ -74,6 +90,7 @@ pub fn Knowledge.observe(edit self, lived: Morning, index: Int) -> List<Clue> {
   }
 
   claim are_noted(@sightings, observed.scenes, observed.world.minute)
+  claim are_up_to_date(@sightings, old @sightings, observed.scenes, observed.world)
   claim @tuesdays_lived == old @tuesdays_lived + Int(observed.world.is_over())
   claim @winning_steps == if observed.world.is_won() { lived.steps() } else { old @winning_steps }
 
@@ -91,6 +108,7 @@ pub fn Knowledge.observe(edit self, lived: Morning, index: Int) -> List<Clue> {
   @clues += news
   for i, scene in turn.scenes {
     invariant are_noted(@sightings, turn.scenes[..i], turn.world.minute)
+    invariant are_up_to_date(@sightings, old @sightings, turn.scenes[..i], turn.world)
 
     if scene.clue is none { continue }
     @sightings.retain(sighting => sighting.scene != scene)
