@@ -27,6 +27,9 @@ fn expect_sense(before: World, turn: Turn) {
 
   for scene in turn.scenes { expect scene.star.place(after) is not none }
   if after.is_pell_up_ladder { expect after.ladder == :standing(:kitchen) }
+
+  // This is why no test has the rolls refused for want of a free hand.
+  if after.ladder == :with_you { expect after.rolls != :baking }
   if after.is_won() {
     expect not after.has_door_slammed and not after.is_dog_startled
     expect after.rolls == :saved and after.is_pigeon_fed and after.is_parcel_signed_for
