@@ -10,17 +10,33 @@ been tried only in Chromium.
     stet prove          # proves the claims
     stet test           # runs the tests, some of them in Chromium
 
+## Questions for the owner
+
+The spec doesn't settle these.
+
+- **Should *Let it run* finish a walk that was paused?** It drops the walk, and waits where you are.
+- **Should a reload keep the morning?** It starts again, and steps that aren't in a routine are lost.
+- **Should a damaged save be mended, or at least announced?** One bad routine gives a new game with
+  no message. The old text is kept in the browser, as `butter-side-up.unread`.
+- **Should the save outlast a killed browser?** It's in ordinary local storage, so a crash can lose
+  the last minute's saves, and two tabs that save in the same instant can lose one of them.
+- **Should a routine that's moved into the past say so?** It waits silently for the next Tuesday.
+- **Should a second tab be able to move a routine that's under way in the first?** That counts as a
+  new go, so the routine can be told that you were busy with itself.
+- **Should *Undo* still work after starting afresh?** While its toast lasts, it restores the routine.
+
 ## How to play
 
 - **Explore.** Click a room to walk there. A walk takes a minute for each floor, and at least one,
   and anything else that you do takes a minute. You hear the whole building, but learn a clue only
   by being there. A noise that's worth a visit leaves a **?** on the timeline, which you can click
-  on a later Tuesday to go and wait for it.
+  on a later Tuesday to go and wait for it. That, or a minute on the timeline's ruler, stops the
+  clock at its time, even in the middle of a routine.
 - **Remember.** Clues go in the notebook, which also has hints. Some give you new things to try.
 - **Rehearse.** *Save a routine* keeps any stretch of this morning. On later Tuesdays you set off
   for its first step at the last minute, and it runs itself. Drag it to another time, untick it to
-  leave it out, or press *Take over* to call it off for one morning. You can't take a walk that would
-  make you late for it.
+  leave it out, or press *Take over* to call it off for one morning. You can't take a walk that
+  would make you late for it.
 - **Win,** in one of several ways, and *Take a bow* to see that morning retold, with a waltz.
 
 The notebook and the routines are kept in the browser. A reload starts the morning again. A deed's
@@ -49,9 +65,10 @@ latest win.
   latest time and place at which each scene with a clue was heard, counts a Tuesday at 8:40, and
   replaces your win only with another.
 
-**Only tested:** that *Wake up again* wakes you, that notes are taken once on each minute, and that
-what's saved is read back after a reload. One test checks that waking after a busy morning shows the
-same text as a reload, which covers what the views keep for themselves.
+**Only tested:** that *Wake up again* wakes you, that notes are taken once on each minute, that each
+save changes only what it's for, and that what's saved is read back after a reload. One test checks
+that waking after a busy morning shows the same text as a reload, which covers what the views keep
+for themselves.
 
 ### A routine stops and explains itself at the first step that no longer works
 
@@ -81,10 +98,11 @@ same text as a reload, which covers what the views keep for themselves.
 **Checked when a save is read:** that its routines fit in the morning, and that their ids are in
 order and below the next one. A save that fails gives a new game.
 
-**Only tested:** that the page hands the plan to the clock and each edit to the right routine, that
-starting afresh keeps old ids out of use, which requirements each deed has, the words of the
-explanations, the timeline's warnings, and play in two tabs. Each kind of refusal is read in a test
-that gets there by a player's steps.
+**Only tested:** that the page hands the whole plan to the clock and each edit to the right routine,
+that starting afresh keeps old ids out of use, what each deed requires and changes, when the clock
+pauses, which rooms are disabled, the explanations' words and when they show, the timeline's
+warnings, and play in two tabs. Each kind of refusal is read in a test that gets there by a player's
+steps.
 
 ### The puzzle
 
