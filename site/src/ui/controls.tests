@@ -1,0 +1,47 @@
+import test_tabs { BrowserTab, becomes_true, css }
+import ../player { choose, open_game, time }
+
+with test_tabs
+
+const clang = "“CLANG!” at 8:28, in the boiler room."
+
+fn whereabouts(tab: BrowserTab) -> Text { "{time(tab)} {tab.texts(css(".here h2"))[0]}" }
+
+test "a paused walk or wait is taken up again, by the button or by its key" {
+  tab = open_game()
+  tab.click("Go to the boiler room")
+  tab.click("Pause")
+  expect whereabouts(tab) == "8:11 First landing"
+  choose(tab, "Let it run")
+  expect whereabouts(tab) == "8:12 Boiler room"
+
+  tab.click("Wait until 8:20")
+  tab.click("Pause")
+  expect time(tab) == "8:13"
+  tab.press("p")
+  expect becomes_true(60s, () => not tab.is_visible("Pause"))
+  expect time(tab) == "8:20"
+}
+
+test "a paused trip to a noise still gets there, and stops at its minute" {
+  tab = open_game()
+  for target in ["Skip to 8:40", "Wake up again", clang, "Pause"] { tab.click(target) }
+
+  expect whereabouts(tab) == "8:11 First landing"
+  choose(tab, "Let it run")
+  expect tab.count(css(".lived [aria-label='8:11 Walk to the boiler room']")) == 1
+  expect whereabouts(tab) == "8:28 Boiler room"
+  tab.click("Notebook · 1 of 17")
+  expect tab.texts(css(".notebook li b")) == ["The boiler’s secret."]
+}
+
+test "a walk that a clue stops is taken up again, and after that the clock runs on" {
+  tab = open_game()
+  choose(tab, "Wait until 8:32")
+  choose(tab, "Go to the lobby")
+  expect whereabouts(tab) == "8:33 First landing" and tab.has_text(css(".discovery"), "Juno’s shoe")
+  choose(tab, "Let it run")
+  expect whereabouts(tab) == "8:34 Lobby"
+  choose(tab, "Let it run")
+  expect whereabouts(tab) == "8:38 Lobby" and tab.has_text(css(".diary"), "she buzzes at 8:38")
+}
