@@ -82,7 +82,11 @@ pub fn wait_until(minute: Int) { begin(Errand { until: minute }) }
 
 pub fn attend(place: Place, minute: Int) { begin(Errand { goal: place, until: minute }) }
 
-pub fn pause() { @today.is_running = false }
+pub fn pause() {
+  claim @today == Today { ..old @today, is_running: false }
+
+  @today.is_running = false
+}
 
 pub fn carry_on() { tick(errand_step()) }
 
