@@ -14,7 +14,6 @@ been tried only in Chromium.
 
 The spec doesn't settle these.
 
-- **Should *Let it run* finish a walk that was paused?** It drops the walk, and waits where you are.
 - **Should a reload keep the morning?** It starts again, and steps that aren't in a routine are lost.
 - **Should a damaged save be mended, or at least announced?** One bad routine gives a new game with
   no message. The old text is kept in the browser, as `butter-side-up.unread`.
@@ -32,6 +31,11 @@ The spec doesn't settle these.
   by being there. A noise that's worth a visit leaves a **?** on the timeline, which you can click
   on a later Tuesday to go and wait for it. That, or a minute on the timeline's ruler, stops the
   clock at its time, even in the middle of a routine.
+- **Pause.** If the clock stops partway through a walk, a **?** or a wait on the ruler, *Let it run*
+  takes that up again, and stops where it would have. Otherwise it runs towards 8:40. A **?** or a
+  wait is over once its minute has come, and a plain walk once a routine interrupts it. A walk that
+  would make you late goes on only if you untick or move the routine. Choosing something else to do,
+  or taking over, replaces what was unfinished.
 - **Remember.** Clues go in the notebook, which also has hints. Some give you new things to try.
 - **Rehearse.** *Save a routine* keeps any stretch of this morning. On later Tuesdays you set off
   for its first step at the last minute, and it runs itself. Drag it to another time, untick it to
@@ -50,6 +54,14 @@ A proof is about calls that don't panic, and none is about what the page draws.
 
 **Proved:** two mornings that begin with the same steps are the same for as long as their steps
 are. No morning goes past 8:40, or holds a step whose requirements weren't met.
+
+### Pausing changes neither the steps of a walk, a "?" or a wait, nor when it ends
+
+**Proved,** on Stet's experimental model of a page: a pause stops the clock, and leaves the morning
+and what you'd asked for as they were.
+
+**Only tested:** taking it up again. One test plays each kind straight through, and then with a stop
+at every minute, and compares them.
 
 ### Only knowledge and routines survive a reset
 

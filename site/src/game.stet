@@ -1,5 +1,6 @@
 // The page's state, in two parts: `saved` outlasts 8:40, and `today` doesn't.
 import storage
+import ./rules/clock
 import ./rules/clues { Clue }
 import ./rules/day { Day, Report }
 import ./rules/deeds { Deed, Step }
@@ -90,6 +91,10 @@ pub fn pause() {
 
 pub fn carry_on() { tick(errand_step()) }
 
+pub fn let_it_run() {
+  if can_resume_errand() { carry_on() } else { wait_until(clock.landing) }
+}
+
 pub fn take_over() {
   @today.day.take_over(@plan)
   @today.errand = Errand {}
@@ -137,6 +142,14 @@ fn errand_step() -> Step {
 
 fn is_errand_done() -> Bool {
   errand_step().deed == :wait and @now.minute >= @today.errand.until
+}
+
+// A "?" or a wait is over at its minute, wherever you are. A plain walk is over on arrival, or for
+// as long as it's refused. If a routine has the minute, it's left to `tick` to drop the walk.
+fn can_resume_errand() -> Bool {
+  if @today.errand.until > 0 { return @now.minute < @today.errand.until }
+  goal = @today.errand.goal else return false
+  goal != @now.you and (@cue is not none or missed_by_going(goal) is none)
 }
 
 // The clock stops at the minute that you asked for, and whenever there's something new to read or

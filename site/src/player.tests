@@ -29,6 +29,10 @@ pub fn time(tab: BrowserTab) -> Text { tab.texts(css(".clock strong"))[0] }
 // Clicks, and then waits for the clock to stop.
 pub fn choose(tab: BrowserTab, target: Str) {
   tab.click(target)
+  wait_for_stop(tab)
+}
+
+pub fn wait_for_stop(tab: BrowserTab) {
   expect becomes_true(60s, () => not tab.is_visible("Pause"))
 }
 

@@ -35,5 +35,5 @@ pub view Controls() {
 }
 
 pub fn play_or_pause() {
-  if game.is_running { game.pause() } else { game.wait_until(clock.landing) }
+  if game.is_running { game.pause() } else { game.let_it_run() }
 }

@@ -1,5 +1,5 @@
-import test_tabs { BrowserTab, becomes_true, css }
-import ../player { choose, open_game, open_with_routines, time }
+import test_tabs { BrowserTab, css }
+import ../player { choose, open_game, open_with_routines, time, wait_for_stop }
 
 with test_tabs
 
@@ -20,7 +20,7 @@ test "a paused walk or wait is taken up again, by the button or by its key" {
   tab.click("Pause")
   expect time(tab) == "8:13"
   tab.press("p")
-  expect becomes_true(60s, () => not tab.is_visible("Pause"))
+  wait_for_stop(tab)
   expect time(tab) == "8:20"
 }
 
@@ -86,10 +86,66 @@ test "stopping at every minute changes neither an errand's steps nor when it end
     }
 
     expect (stops > 0) == is_interrupted
-    expect becomes_true(60s, () => not tab.is_visible("Pause"))
+    wait_for_stop(tab)
     mornings.push((time(tab), steps_taken(tab)))
     tab.close()
   }
 
   expect mornings[0] == mornings[1]
+}
+
+test "a wait is taken up again after a routine's stop" {
+  tab = open_with_routines([("Shoe", 15, 18)])
+  choose(tab, "Wait until 8:20")
+  expect time(tab) == "8:16" and tab.count(css(".stop")) == 1
+  choose(tab, "Let it run")
+  expect time(tab) == "8:20"
+}
+
+test "a trip to a noise is over at its minute, even if you didn't get there" {
+  tab = open_with_routines([])
+  for target in ["Skip to 8:40", "Wake up again", "Wait until 8:27", clang] { choose(tab, target) }
+
+  expect whereabouts(tab) == "8:28 First landing"
+  choose(tab, "Let it run")
+  expect whereabouts(tab) == "8:40 First landing"
+}
+
+test "choosing something else replaces a paused walk" {
+  (instead, ending) = each(
+    ("Wait a minute", "8:40 First landing"),
+    ("Pat Biscuit", "8:40 First landing"),
+    ("Wait until 8:13", "8:40 First landing"),
+    ("Go to Juno’s room", "8:40 Juno’s room"),
+  )
+  tab = open_with_routines([])
+  tab.click("Go to the boiler room")
+  for target in ["Pause", instead, "Let it run"] { choose(tab, target) }
+
+  expect whereabouts(tab) == ending
+}
+
+test "a walk that's paused as a routine interrupts it is dropped, and stops where it would have" {
+  tab = open_with_routines([("Tea", 28, 28)])
+  choose(tab, "Wait until 8:26")
+  tab.click("Go to the boiler room")
+  expect whereabouts(tab) == "8:27 First landing" and tab.is_visible("On the way to “Tea”")
+  if each(false, true) {
+    for target in ["Pause", "Let it run"] { tab.click(target) }
+  }
+
+  wait_for_stop(tab)
+  expect whereabouts(tab) == "8:29 Your flat"
+  choose(tab, "Let it run")
+  expect whereabouts(tab) == "8:40 Your flat"
+}
+
+test "a walk that would make you late is taken up again only if the routine is unticked" {
+  (is_unticked, ending) = each((false, "8:40 Your flat"), (true, "8:27 Bakery"))
+  tab = open_with_routines([("Tea", 28, 28)])
+  for target in ["Wait until 8:25", "Go to the bakery"] { choose(tab, target) }
+
+  if is_unticked { tab.click("Run Tea") }
+  choose(tab, "Let it run")
+  expect whereabouts(tab) == ending
 }
