@@ -47,3 +47,46 @@ test "a first visit has no notice, and nor has a sound save" {
   tab = if each(true, false) { open_tab("/") } else { open_with_save(sound_save()) }
   expect tab.count(css(".toast")) == 0
 }
+
+test "every kind of damage is announced, even if there's no room to save" {
+  text = each(
+    "",
+    "[]",
+    sound_save().first_bytes(90),
+    sound_save().replace("dog_jogs", "cat_jogs"),
+    sound_save().replace(`"id":2`, `"id":1`),
+  )
+  tab = open_with_save(text)
+  tab.set_storage_full(true)
+  for target in ["Wake up", "Skip to 8:40"] { tab.click(target) }
+
+  expect tab.is_visible(new_game_notice) and tab.count(css(".toast")) == 1
+  expect tab.stored_keys(:local).any(name => tab.stored(:local, name) == text)
+}
+
+test "whatever sets a save aside in the middle of a game says so, each time" {
+  set_time_limit(120s)
+  is_heard = each(true, false)  // A tab that's frozen misses another's write.
+  targets: List<Text> = each(
+    ["Skip to 8:40"],
+    ["Make tea", "Save a routine", "Save"],
+    ["Start Chore 28 later"],
+    ["Run Chore 28"],
+    ["Undo"],
+    ["Help", "Start afresh…", "Forget it all"],
+  )
+  notice = "Your saved game couldn’t be read, so the game in this tab takes its place. The old text is kept in this browser."
+  tab = open_with_save(sound_save())
+  tab.store(:local, "butter-side-up", "first", is_heard: is_heard)
+  tab.click("Forget Chore 14")
+  expect tab.is_visible(notice) and tab.is_visible("Notebook · 4 of 17")
+  tab.click(css(".toast[data-kind=warning] button"))
+  expect not tab.is_visible(notice)
+
+  tab.store(:local, "butter-side-up", "second", is_heard: is_heard)
+  for target in targets { tab.click(target) }
+
+  expect tab.is_visible(notice) and tab.count(css(".toast[data-kind=warning]")) == 1
+  kept = tab.stored_keys(:local).filter_map(name => tab.stored(:local, name))
+  expect kept[1..] == ["first", "second"]
+}
