@@ -15,8 +15,6 @@ been tried only in Chromium.
 The spec doesn't settle these.
 
 - **Should a reload keep the morning?** It starts again, and steps that aren't in a routine are lost.
-- **Should a damaged save be mended, or at least announced?** One bad routine gives a new game with
-  no message. The old text is kept in the browser, as `butter-side-up.unread`.
 - **Should the save outlast a killed browser?** It's in ordinary local storage, so a crash can lose
   the last minute's saves, and two tabs that save in the same instant can lose one of them.
 - **Should a routine that's moved into the past say so?** It waits silently for the next Tuesday.
@@ -115,6 +113,17 @@ that starting afresh keeps old ids out of use, what each deed requires and chang
 pauses, which rooms are disabled, the explanations' words and when they show, the timeline's
 warnings, and play in two tabs. Each kind of refusal is read in a test that gets there by a player's
 steps.
+
+### No save is set aside without a word
+
+A save that can't be read isn't repaired. A new game begins, and a notice says so until it's
+dismissed. If the save is damaged while the page is open, that tab's game takes its place, and the
+notice says that instead. The old text stays where it is until the next save, which moves it to
+`butter-side-up.unread`, with a number after that if the name is taken.
+
+**Checked by the compiler:** every save goes through the one function that looks for damage first.
+
+**Only tested:** the notice, and that the old text is kept.
 
 ### The puzzle
 

@@ -23,6 +23,9 @@ claim never uses Storage.set except [
 
 claim before game.forget_everything() { dialog.confirm returned true }
 
+// No save gets round the check for text that can't be read.
+claim never uses Storage.set except [game.change_save]
+
 // The clock stands still for each of these.
 type Interlude = welcome | help | saving | performance
 

@@ -1,5 +1,6 @@
 // The page's state, in two parts: `saved` outlasts 8:40, and `today` doesn't.
 import storage
+import widgets/toasts
 import ./rules/clock
 import ./rules/clues { Clue }
 import ./rules/day { Day, Report }
@@ -22,6 +23,7 @@ data Today {
 }
 
 live saved = storage.slot("butter-side-up", Memory {})
+var is_damage_announced = false
 var today = Today {}
 
 pub live is_new_player = @saved.value.is_blank()
@@ -66,7 +68,7 @@ pub fn wake() {
 }
 
 pub fn forget_everything() {
-  @saved.change(it => it.forget_everything())
+  change_save(it => it.forget_everything())
   wake()
 }
 
@@ -111,21 +113,21 @@ pub fn skip_to_end() {
 
 pub fn save_routine(name: Str, first: Int, last: Int) {
   so_far = @lived
-  @saved.change(it => it.playbook.save(name, so_far, first, last))
+  change_save(it => it.playbook.save(name, so_far, first, last))
 }
 
 // A routine can't be moved while it's halfway through its steps.
 pub fn move_routine(id: Int, start: Int) {
-  if @today.day.running?.id != id { @saved.change(it => it.playbook.move(id, start)) }
+  if @today.day.running?.id != id { change_save(it => it.playbook.move(id, start)) }
 }
 
 pub fn place_routine(id: Int, is_placed: Bool) {
-  @saved.change(it => it.playbook.set_placed(id, is_placed))
+  change_save(it => it.playbook.set_placed(id, is_placed))
 }
 
-pub fn forget_routine(id: Int) { @saved.change(it => it.playbook.forget(id)) }
+pub fn forget_routine(id: Int) { change_save(it => it.playbook.forget(id)) }
 
-pub fn restore_routine(routine: Routine) { @saved.change(it => it.playbook.restore(routine)) }
+pub fn restore_routine(routine: Routine) { change_save(it => it.playbook.restore(routine)) }
 
 fn begin(errand: Errand) {
   @today.errand = errand
@@ -172,10 +174,45 @@ fn tick(wish: Step) {
 // Returns whether that turn of the morning held a new clue.
 fn take_notes(index: Int) -> Bool {
   so_far = @lived
-  news = @saved.change(it => it.knowledge.observe(so_far, index))
+  news = change_save(it => it.knowledge.observe(so_far, index))
   minute = so_far.turns[index].world.minute
   @today.discoveries += news.map(clue => Discovery { minute, clue })
   not news.is_empty()
+}
+
+// A change sets aside any text that can't be read. So look first, since a tab that was frozen
+// won't have heard of it.
+fn change_save<R: Owned>(make_change: pure fn(edit Memory) -> R) -> R {
+  @saved.read_again()
+  announce_damage()
+  answer = @saved.change(make_change)
+  if not @saved.is_unreadable { @is_damage_announced = false }
+  answer
+}
+
+fn announce_damage() {
+  if @saved.is_unreadable and not @is_damage_announced {
+    // A tab that's already open keeps the game that it has.
+    outcome = if @is_new_player {
+      "a new one has begun"
+    } else {
+      "the game in this tab takes its place"
+    }
+
+    toasts.show(
+      "Your saved game couldn’t be read, so {outcome}. The old text is kept in this browser.",
+      kind: :warning,
+      duration: 0s,
+    )
+  }
+
+  @is_damage_announced = @saved.is_unreadable
+}
+
+task watch_for_damage {
+  restart on @saved.is_unreadable
+
+  announce_damage()
 }
 
 task run_clock {

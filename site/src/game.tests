@@ -2,6 +2,7 @@ import json
 import test_tabs { BrowserTab, css, open_blank_tab, open_tab, wait }
 import ./rules/memory { Knowledge }
 import ./rules/scripts
+import ./player
 
 with test_tabs
 
@@ -89,4 +90,13 @@ test "whatever sets a save aside in the middle of a game says so, each time" {
   expect tab.is_visible(notice) and tab.count(css(".toast[data-kind=warning]")) == 1
   kept = tab.stored_keys(:local).filter_map(name => tab.stored(:local, name))
   expect kept[1..] == ["first", "second"]
+}
+
+test "the notice stays through a performance" {
+  tab = player.open_with_routines([("All", 12, 33)])
+  tab.store(:local, "butter-side-up", damaged_save())
+  for target in ["Skip to 8:40", "Take a bow", "Leave"] {
+    tab.click(target)
+    expect tab.has_text(css(".toast"), "couldn’t be read")
+  }
 }

@@ -29,4 +29,5 @@
   .routine .icon { width: 40px }
 
   .premise { grid-template-columns: 1fr; gap: 12px }
+  .toasts { --toasts-inset: 64px auto auto 16px }
 }

@@ -1,4 +1,5 @@
 // The winning morning, played again from its steps, with the curtains up.
+import widgets/toasts
 import ../art/stage { Stage }
 import ../rules/clock
 import ../rules/deeds { Step }
@@ -80,5 +81,6 @@ pub view Performance(winning_steps: List<Step>, on.close) {
         }
       </ol>
     </aside>
+    <toasts.ToastList/>
   </main>
 }
