@@ -50,3 +50,13 @@ test "the dialog stops the clock, and a half-filled one is forgotten" {
   tab.click("Save a routine")
   expect tab.value("Name") == ""
 }
+
+test "a routine that there's no room for isn't called saved" {
+  tab = open_game()
+  tab.click("Make tea")
+  tab.set_storage_full(true)
+  for target in ["Save a routine", "Save"] { tab.click(target) }
+
+  expect not tab.screen().contains("Saved for 8:10")
+  expect tab.is_visible("“Make tea” couldn’t be saved, so a reload may lose it.")
+}
