@@ -60,3 +60,28 @@ test "a routine that there's no room for isn't called saved" {
   expect not tab.screen().contains("Saved for 8:10")
   expect tab.is_visible("“Make tea” couldn’t be saved, so a reload may lose it.")
 }
+
+// Stet's own notice of a failed save doesn't come back once it has been dismissed.
+test "each routine is called saved if a new tab finds it, and is otherwise called unsaved" {
+  set_time_limit(120s)
+  tab = open_game()
+  tab.click("Make tea")
+  for name in ["One", "Two", "Three"] {
+    is_full = each(false, true)
+    tab.set_storage_full(is_full)
+    tab.click("Save a routine")
+    tab.type("Name", name)
+    tab.click("Save")
+    said = tab.screen()
+
+    other = open_game()
+    is_kept = other.texts(css(".routine .name")).has(name)
+    other.close()
+    expect is_kept == not is_full
+    expect said.contains("Saved for 8:10 on later Tuesdays.") == is_kept
+    expect said.contains("“{name}” couldn’t be saved") == not is_kept
+
+    tab.click(css(".toast button"))
+    if tab.is_visible("Dismiss") { tab.click("Dismiss") }
+  }
+}
