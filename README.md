@@ -114,7 +114,10 @@ pauses, which rooms are disabled, the explanations' words and when they show, th
 warnings, and play in two tabs. Each kind of refusal is read in a test that gets there by a player's
 steps.
 
-### No save is set aside without a word
+### Nothing is called saved when it isn't, and no save is set aside without a word
+
+If the browser won't store a routine, the page says that it couldn't be saved. It still runs in that
+tab, and is stored with the next save that works.
 
 A save that can't be read isn't repaired. A new game begins, and a notice says so until it's
 dismissed. If the save is damaged while the page is open, that tab's game takes its place, and the
@@ -123,7 +126,7 @@ notice says that instead. The old text stays where it is until the next save, wh
 
 **Checked by the compiler:** every save goes through the one function that looks for damage first.
 
-**Only tested:** the notice, and that the old text is kept.
+**Only tested:** all of these notices, and that the old text is kept.
 
 ### The puzzle
 

@@ -111,9 +111,11 @@ pub fn skip_to_end() {
   for index in noted..@lived.turns.size { _ = take_notes(index) }
 }
 
-pub fn save_routine(name: Str, first: Int, last: Int) {
+// Returns whether the browser has stored it. This tab has the routine either way.
+pub fn save_routine(name: Str, first: Int, last: Int) -> Bool {
   so_far = @lived
   change_save(it => it.playbook.save(name, so_far, first, last))
+  not @saved.has_failed
 }
 
 // A routine can't be moved while it's halfway through its steps.

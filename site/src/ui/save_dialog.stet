@@ -20,15 +20,17 @@ pub view SaveDialog(on.close) {
   live usual_name = suggestion.name(@steps)
 
   fn save() {
-    game.save_routine(
-      if @name.is_blank() { @usual_name } else { @name.trim() },
-      @range.low,
-      @range.high,
-    )
-    toasts.show(
-      "Saved for {clock.time(@range.low)} on later Tuesdays. Drag it to change the time.",
-      kind: :success,
-    )
+    chosen_name: Text = if @name.is_blank() { @usual_name } else { @name.trim() }
+    if game.save_routine(chosen_name, @range.low, @range.high) {
+      toasts.show(
+        "Saved for {clock.time(@range.low)} on later Tuesdays. Drag it to change the time.",
+        kind: :success,
+      )
+    } else {
+      // Stet's own notice of a failed save may have been dismissed already.
+      toasts.show("“{chosen_name}” couldn’t be saved, so a reload may lose it.", kind: :error)
+    }
+
     on.close()
   }
 
