@@ -102,3 +102,25 @@ test "the keyboard can find out a routine's whole name, and its steps" {
     "Rolls, and then the shoe: 8:14 Rescue the rolls · 8:15 Walk to the first landing · 8:16 Swap a roll for the shoe",
   ]
 }
+
+const waits = "Waits for next Tuesday."
+
+test "a routine that's moved into the past waits for next Tuesday, and says so while it's ticked" {
+  tab = open_with_routines([("Tea", 28, 28)])
+  for _ in 20..28 { tab.press_in("Start of Tea", "left") }
+
+  choose(tab, "Wait until 8:19")
+  tab.click("Start Tea earlier")
+  expect tab.texts(css(".remark")) == []
+  tab.press_in("Start of Tea", "left")
+  expect start_of(tab, "Tea") == "8:18" and tab.texts(css(".remark")) == [waits]
+  tab.click("Run Tea")
+  expect tab.texts(css(".remark")) == []
+
+  for target in ["Run Tea", "Skip to 8:40", "Wake up again"] { tab.click(target) }
+
+  expect tab.texts(css(".remark")) == []
+  choose(tab, "Wait until 8:19")
+  expect tab.count(css(".lived [aria-label='8:18 Make tea']")) == 1
+  expect tab.texts(css(".remark")) == []
+}
