@@ -124,3 +124,36 @@ test "a routine that's moved into the past waits for next Tuesday, and says so w
   expect tab.count(css(".lived [aria-label='8:18 Make tea']")) == 1
   expect tab.texts(css(".remark")) == []
 }
+
+test "however a routine comes to be behind the clock, its row says that it waits, and it does" {
+  set_time_limit(120s)
+  targets: List<Text> = each(
+    ["Wait until 8:28", "Start Tea earlier"],
+    ["Wait until 8:30", "Start Tea later"],
+    ["Wait until 8:28", "Take over", "Start Tea earlier"],
+    ["Run Tea", "Wait until 8:29", "Run Tea"],
+    ["Wait until 8:28", "Forget Tea", "Wait a minute", "Undo"],
+    ["Forget Tea", "Make tea", "Save a routine", "Save"],
+  )
+  tab = open_with_routines([("Tea", 28, 28)])
+  for target in targets { choose(tab, target) }
+
+  expect tab.texts(css(".remark.calm")) == [waits]
+  mugs = tab.count(css(".lived .cell:not(.idle)"))
+  tab.click("Skip to 8:40")
+  expect tab.texts(css(".remark.calm")) == [waits]
+  expect tab.count(css(".lived .cell:not(.idle)")) == mugs
+}
+
+test "a routine that has begun isn't said to wait, and a warning comes before waiting" {
+  tab = open_with_routines([("Rolls", 14, 18), ("Swap", 16, 16)])
+  for target in ["Run Swap", "Wait until 8:17"] { choose(tab, target) }
+
+  expect tab.texts(css(".remark")) == []
+  tab.click("Run Swap")
+  expect tab.texts(css(".remark")) == ["Overlaps “Rolls”."]
+  tab.click("Take over")
+  expect tab.texts(css(".remark:not(.calm)")) == ["You took over.", "Overlaps “Rolls”."]
+  tab.click("Run Rolls")
+  expect tab.texts(css(".remark")) == ["You took over.", waits]
+}
