@@ -17,7 +17,6 @@ The spec doesn't settle these.
 - **Should a reload keep the morning?** It starts again, and steps that aren't in a routine are lost.
 - **Should the save outlast a killed browser?** It's in ordinary local storage, so a crash can lose
   the last minute's saves, and two tabs that save in the same instant can lose one of them.
-- **Should a routine that's moved into the past say so?** It waits silently for the next Tuesday.
 - **Should a second tab be able to move a routine that's under way in the first?** That counts as a
   new go, so the routine can be told that you were busy with itself.
 - **Should *Undo* still work after starting afresh?** While its toast lasts, it restores the routine.
@@ -38,7 +37,8 @@ The spec doesn't settle these.
 - **Rehearse.** *Save a routine* keeps any stretch of this morning. On later Tuesdays you set off
   for its first step at the last minute, and it runs itself. Drag it to another time, untick it to
   leave it out, or press *Take over* to call it off for one morning. You can't take a walk that
-  would make you late for it.
+  would make you late for it. If it's saved, moved or ticked once its start has passed, its row says
+  that it waits for next Tuesday, unless there's a warning to show.
 - **Win,** in one of several ways, and *Take a bow* to see that morning retold, with a waltz.
 
 The notebook and the routines are kept in the browser. A reload starts the morning again. A deed's
@@ -103,6 +103,8 @@ for themselves.
 - A routine that has stopped doesn't run again that morning, unless it's moved to a new time.
 - The clock never passes a routine's start without running it or reporting on it, and none is
   dropped halfway without a report. No earlier minute or report is ever changed.
+- A routine that's found to be waiting for next Tuesday has taken no step from that start, and
+  doesn't have the minute. That every such routine is found is only tested.
 - Skipping always gets the morning to 8:40, with a report on each routine that was yet to start.
 
 **Checked when a save is read:** that its routines fit in the morning, and that their ids are in

@@ -87,5 +87,6 @@
 .approach { align-self: center; height: 14px; background: radial-gradient(circle, #a8937c 1.8px, transparent 2.2px) 0 50% / 9px 14px }
 
 .remark { z-index: 1; align-self: center; justify-self: start; padding: 0 8px; background: var(--paper); color: var(--jam); font-size: 0.85rem; line-height: 1.2 }
+.remark.calm { color: var(--soft-ink); font-style: italic }
 .remark.before { justify-self: end }
 .track > .remark.below { grid-area: 2 / 1 / 3 / -1 }

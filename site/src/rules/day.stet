@@ -95,6 +95,20 @@ pub fn Day.steps_done(self, routine: Routine) -> Int {
   @report_on(routine)?.done else 0
 }
 
+// It's ticked, but its start has gone by without its beginning or stopping there.
+pub fn Day.waits_for_next_tuesday(self, routine: Routine) -> Bool {
+  // One that's said to wait has taken no step, and doesn't have this minute.
+  claim if result { @steps_done(routine) == 0 }
+  claim every plan: List<Routine> {
+    if result and @cue(plan) is some(cue) { not is_same_run(cue.routine(), routine) }
+  }
+
+  routine.is_placed
+    and routine.start < @morning.now().minute
+    and @report_on(routine) is none
+    and not (@running is some(other) and is_same_run(other, routine))
+}
+
 // The routines that have just stopped: at this minute's step, or by losing the last one to another.
 pub fn Day.fresh_stops(self) -> List<Report> {
   minute = @morning.now().minute

@@ -31,7 +31,11 @@ pub view RoutineLane(routine: Routine) {
             data-tip="Walking there"
           ></Span>
         }
-        <Remark routine={routine}/>
+        if trouble(routine) is some(text) {
+          <Remark routine={routine} text={text}/>
+        } else if game.waits_for_next_tuesday(routine) {
+          <Remark routine={routine} text="Waits for next Tuesday." is_calm={true}/>
+        }
       }
       <Block routine={routine} drag={edit @drag}/>
     </Track>
@@ -90,15 +94,16 @@ fn trouble(routine: Routine) -> Text? {
 }
 
 // The remark goes on whichever side of the block has more room.
-view Remark(routine: Routine) {
-  text = trouble(routine) else return
+view Remark(routine: Routine, text: Str, is_calm: Bool = false) {
   (before, after) = (routine.start - clock.waking, clock.landing - routine.end())
 
   if max(before, after) < 6 {
-    <p class="remark below">{text}</p>
+    <p class="remark below" class.calm={is_calm}>{text}</p>
   } else if after >= before {
-    <Span class="remark" start={routine.end()} minutes={after}>{text}</Span>
+    <Span class="remark" class.calm={is_calm} start={routine.end()} minutes={after}>{text}</Span>
   } else {
-    <Span class="remark before" start={clock.waking} minutes={before}>{text}</Span>
+    <Span class="remark before" class.calm={is_calm} start={clock.waking} minutes={before}>
+      {text}
+    </Span>
   }
 }
