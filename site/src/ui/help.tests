@@ -63,3 +63,17 @@ test "a tab that's at 8:40 is on its first Tuesday once another has started afre
 
   expect one.texts(css(".clock small")) == ["Tuesday no. 1"]
 }
+
+test "starting afresh ends the offer to undo, and thinking better of it doesn't" {
+  tab = open_with_routines([("Tea", 28, 28)])
+  for target in ["Forget Tea", "Help", "Start afresh…", "Cancel", "Back to Tuesday", "Undo"] {
+    tab.click(target)
+  }
+
+  expect tab.texts(css(".routine .name")) == ["Tea"]
+  for target in ["Forget Tea", "Help", "Start afresh…", "Forget it all"] { tab.click(target) }
+
+  expect not tab.is_visible("Undo") and tab.count(css(".routine")) == 0
+  tab.reload()
+  expect tab.count(css(".routine")) == 0
+}
