@@ -77,3 +77,23 @@ test "starting afresh ends the offer to undo, and thinking better of it doesn't"
   tab.reload()
   expect tab.count(css(".routine")) == 0
 }
+
+// This compares all that shows, so it covers any offer that's added later.
+test "starting afresh in a busy game leaves just what a new player has" {
+  set_time_limit(120s)
+  tab = open_with_routines([
+    ("All", 12, 33), ("Boiler", 12, 12), ("Rolls", 14, 14), ("Tea", 28, 28),
+  ])
+  for target in [
+    "Skip to 8:40", "Forget Tea", "Wake up again", "Forget Rolls", "Wait until 8:20",
+    "Forget Boiler", "Help", "Start afresh…", "Forget it all",
+  ] {
+    tab.click(target)
+  }
+
+  newcomer = open_tab("/", browser: "another")
+  newcomer.click("Wake up")
+  for either in [tab, newcomer] { either.click(css("h1")) }
+
+  expect tab.screen() == newcomer.screen()
+}
