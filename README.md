@@ -19,7 +19,6 @@ The spec doesn't settle these.
   the last minute's saves, and two tabs that save in the same instant can lose one of them.
 - **Should a second tab be able to move a routine that's under way in the first?** That counts as a
   new go, so the routine can be told that you were busy with itself.
-- **Should *Undo* still work after starting afresh?** While its toast lasts, it restores the routine.
 
 ## How to play
 
@@ -42,7 +41,8 @@ The spec doesn't settle these.
 - **Win,** in one of several ways, and *Take a bow* to see that morning retold, with a waltz.
 
 The notebook and the routines are kept in the browser. A reload starts the morning again. A deed's
-time, in the notebook as in the diary, is what the clock showed when you began it.
+time, in the notebook as in the diary, is what the clock showed when you began it. Starting afresh,
+from the help, forgets it all, and ends every offer to *Undo* in that tab.
 
 ## The rules that it keeps
 

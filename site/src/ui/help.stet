@@ -7,6 +7,7 @@ import ../game
 import ../rules/clock
 import ../rules/world { World }
 import ./controls
+import ./routine_lane
 
 const usual_ending = World { minute: clock.landing, is_dog_startled: true, is_elbow_jogged: true }
 
@@ -63,6 +64,7 @@ pub view Help(on.close) {
       accept: "Forget it all",
       is_destructive: true,
     ) {
+      routine_lane.end_undo_offers()
       game.forget_everything()
       await on.close()
     }

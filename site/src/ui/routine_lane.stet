@@ -16,6 +16,9 @@ action forget(routine: Routine) {
   }
 }
 
+// Each toast goes with the action that's waiting on it.
+pub fn end_undo_offers() { forget.stop() }
+
 pub view RoutineLane(routine: Routine) {
   var drag: Drag? = none
 
