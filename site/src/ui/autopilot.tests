@@ -1,4 +1,4 @@
-import test_tabs { css, wait }
+import test_tabs { BrowserTab, css, wait }
 import ../player { choose, open_game, open_with_routines, time }
 
 with test_tabs
@@ -142,4 +142,32 @@ test "a double click on what can't be taken back does just what a click does" {
   }
 
   expect screens[0] == screens[1]
+}
+
+// "Sit" is five waits in your flat, from 8:10.
+fn wake_to_sit() -> BrowserTab {
+  tab = open_game()
+  for target in ["Wait until 8:15", "Save a routine"] { choose(tab, target) }
+
+  expect tab.count(css(".save li")) == 5
+  tab.type("Name", "Sit")
+  for target in ["Save", "Skip to 8:40", "Wake up again"] { tab.click(target) }
+
+  tab
+}
+
+test "a routine that another tab moves while it runs was already running, and goes on as it was" {
+  one = wake_to_sit()
+  choose(one, "Wait until 8:11")
+  other = open_game()
+  for _ in 0..2 { other.press_in("Start of Sit", "right") }
+
+  if each(false, true) {
+    choose(one, "Let it run")
+    expect time(one) == "8:13" and one.texts(css(".why")) == ["It was already running."]
+    expect one.is_visible("Step 4 of 5: Wait in your flat")
+  }
+
+  one.click("Skip to 8:40")
+  expect one.texts(css(".remark")) == ["It was already running."]
 }
