@@ -113,3 +113,16 @@ test "any timeline gets to 8:40, reports once on each routine, and could have be
     == book.routines.map(routine => routine.id)
   expect morning.replay(today.morning.steps()).turns == today.morning.turns
 }
+
+test "wherever a routine is moved in a run, it's busy only with another, even one of the same name" {
+  (id, why) = each((1, "It was already running."), (2, "You were busy with “Chores”."))
+  minute = each(13..=18)
+  start = each(minute..=18)
+  var book = book_of([("Chores", 12, 18), ("Chores", 28, 28)])
+  var today = Day()
+  run_until(edit today, book, minute)
+  book.move(id, start)
+  run_until(edit today, book, clock.landing)
+  expect stops(today) == ["Chores at {start}: {why}"]
+  expect today.morning.steps()[..9] == scripts.steps_of(scripts.neighbourly)[..9]
+}
