@@ -17,8 +17,6 @@ The spec doesn't settle these.
 - **Should a reload keep the morning?** It starts again, and steps that aren't in a routine are lost.
 - **Should the save outlast a killed browser?** It's in ordinary local storage, so a crash can lose
   the last minute's saves, and two tabs that save in the same instant can lose one of them.
-- **Should a second tab be able to move a routine that's under way in the first?** That counts as a
-  new go, so the routine can be told that you were busy with itself.
 
 ## How to play
 
@@ -81,6 +79,9 @@ that waking after a busy morning shows the same text as a reload, which covers w
 for themselves.
 
 ### A routine stops and explains itself at the first step that no longer works
+
+A second tab can move a routine that's running in the first. That run goes on as it was, and if the
+new start falls within it, the explanation is "It was already running."
 
 **Proved, about the timeline:**
 - A saved routine holds exactly the stretch that was chosen, at the minutes when it was done.

@@ -123,6 +123,8 @@ pub fn Day.explain(self, report: Report) -> Text {
   match report.outcome {
     :finished => "It ran to the end."
     :unmet(need) => need.explain(@morning.at(report.minute()))
+    // Another tab can move a routine that's running in this one.
+    :busy_with(other) if other.id == report.routine.id => "It was already running."
     :busy_with(other) => "You were busy with “{other.name}”."
     :taken_over => "You took over."
   }
