@@ -171,3 +171,13 @@ test "a routine that another tab moves while it runs was already running, and go
   one.click("Skip to 8:40")
   expect one.texts(css(".remark")) == ["It was already running."]
 }
+
+test "the diary doesn't ask for a click on a room while a routine has the minute" {
+  tab = wake_to_sit()
+  expect tab.texts(css(".diary p"))
+    == ["You wake. It’s Tuesday again. The clock only moves when you do."]
+  tab.click("Take over")
+  expect tab.texts(css(".diary p")) == [
+    "You wake. It’s Tuesday again. Click a room to walk there. The clock only moves when you do.",
+  ]
+}
