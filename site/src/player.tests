@@ -12,10 +12,10 @@ pub fn open_game() -> BrowserTab {
   tab
 }
 
-// Opens a game that knows every clue, with routines cut from the neighbourly way to win.
-pub fn open_with_routines(stretches: [(Str, Int, Int)]) -> BrowserTab {
+// Opens a game that knows those clues, with routines cut from the neighbourly way to win.
+pub fn open_with_routines(stretches: [(Str, Int, Int)], clues: List<Clue> = Clue.all) -> BrowserTab {
   lived = scripts.played(scripts.neighbourly)
-  var saved = Memory { knowledge: Knowledge { clues: Clue.all, tuesdays_lived: 8 } }
+  var saved = Memory { knowledge: Knowledge { clues, tuesdays_lived: 8 } }
   for (name, first, last) in stretches { saved.playbook.save(name, lived, first, last) }
 
   tab = open_game()

@@ -60,3 +60,28 @@ test "the game can still be played if the browser won't save it" {
   tab.click("Talk to Juno")
   expect tab.is_visible("Notebook · 2 of 17")
 }
+
+test "at every minute, the panel suggests a room just when there's one to walk to" {
+  set_time_limit(120s)
+
+  // You're setting off at 8:10, can't leave the boiler room at 8:13, and can't go far at 8:26.
+  tab = player.open_with_routines(
+    [("Boiler", 12, 12), ("Again", 12, 12), ("Tea", 28, 28)],
+    clues: [],
+  )
+  for _ in 12..14 { tab.press_in("Start of Again", "right") }
+
+  var stuck_with_nothing_to_do = 0
+  loop {
+    can_walk = tab.count(css(".room:enabled:not([aria-current=location])")) > 0
+    is_idle = tab.has_text(css(".here"), "Nothing to do here yet. Wait and watch")
+    expect tab.has_text(css(".side-panel"), "Click a room") == can_walk
+    expect tab.has_text(css(".side-panel"), "pick another room") == (can_walk and is_idle)
+    if is_idle and not can_walk { stuck_with_nothing_to_do += 1 }
+    if time(tab) == "8:40" { break }
+    tab.press("p")
+    if tab.is_visible("Pause") { tab.press("p") }
+  }
+
+  expect stuck_with_nothing_to_do > 0
+}
