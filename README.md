@@ -24,7 +24,8 @@ The spec doesn't settle these.
   and anything else that you do takes a minute. You hear the whole building, but learn a clue only
   by being there. A noise that's worth a visit leaves a **?** on the timeline, which you can click
   on a later Tuesday to go and wait for it. That, or a minute on the timeline's ruler, stops the
-  clock at its time, even in the middle of a routine.
+  clock at its time, even in the middle of a routine. The side panel suggests choosing a room only
+  while there's one that you can walk to.
 - **Pause.** If the clock stops partway through a walk, a **?** or a wait on the ruler, *Let it run*
   takes that up again, and stops where it would have. Otherwise it runs towards 8:40. A **?** or a
   wait is over once its minute has come, and a plain walk once a routine interrupts it. A walk that

@@ -36,6 +36,7 @@ pub live cue = @today.day.cue(@plan)
 pub live fresh_stops = @today.day.fresh_stops()
 pub live is_running = @today.is_running
 pub live tuesday_number = @knowledge.tuesday_number(@now)
+pub live can_walk = Place.all.any(place => place != @now.you and can_choose(place))
 
 pub fn clues_found_at(minute: Int) -> List<Clue> {
   @today.discoveries.filter(it => it.minute == minute).map(it => it.clue)
@@ -54,6 +55,10 @@ pub fn explain(report: Report) -> Text { @today.day.explain(report) }
 // The routine that you'd be late for, if you spent this minute walking to `goal`.
 pub fn missed_by_going(goal: Place) -> Routine? {
   @today.day.missed_from(@plan, @now.you.toward(goal))
+}
+
+pub fn can_choose(place: Place) -> Bool {
+  not @now.is_over() and @cue is none and missed_by_going(place) is none
 }
 
 pub fn wake() {

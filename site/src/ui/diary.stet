@@ -26,7 +26,8 @@ pub view Diary() {
         } else {
           "You wake. It’s Tuesday again. "
         }
-        "Click a room to walk there. The clock only moves when you do."
+        if game.can_walk { "Click a room to walk there. " }
+        "The clock only moves when you do."
       </p>
     </li>
   </ol>

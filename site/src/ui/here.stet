@@ -38,7 +38,10 @@ pub view Here() {
         for deed in @ideas { <DeedButton deed={deed}/> }
       </div>
       if @ideas.is_empty() {
-        <p class="muted">"Nothing to do here yet. Wait and watch, or pick another room."</p>
+        <p class="muted">
+          "Nothing to do here yet. "
+          if game.can_walk { "Wait and watch, or pick another room." } else { "Wait and watch." }
+        </p>
       }
       if not game.is_running { <LastFreeMinute/> }
     }

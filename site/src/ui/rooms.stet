@@ -12,7 +12,7 @@ pub view RoomButtons() {
       class="plain room {place.name}"
       aria-label="Go to {place.phrase}"
       aria-current={if minutes == 0 { "location" } else { "false" }}
-      disabled={game.cue is not none or game.missed_by_going(place) is not none}
+      disabled={not game.can_choose(place)}
       style.left="{100.0 * frame.left / geometry.width}%"
       style.top="{100.0 * (frame.floor - frame.height) / geometry.height}%"
       style.width="{100.0 * frame.width / geometry.width}%"
