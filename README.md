@@ -105,8 +105,8 @@ new start falls within it, the explanation is "It was already running."
 - A routine that has stopped doesn't run again that morning, unless it's moved to a new time.
 - The clock never passes a routine's start without running it or reporting on it, and none is
   dropped halfway without a report. No earlier minute or report is ever changed.
-- A routine that's found to be waiting for next Tuesday has taken no step from that start, and
-  doesn't have the minute. That every such routine is found is only tested.
+- A ticked routine whose start has passed has taken a step from there, has a report, or waits for
+  next Tuesday. One that waits has taken no such step, and doesn't have the minute.
 - Skipping always gets the morning to 8:40, with a report on each routine that was yet to start.
 
 **Checked when a save is read:** that its routines fit in the morning, and that their ids are in

@@ -48,7 +48,9 @@ pub fn is_under_way(routine: Routine) -> Bool { @today.day.running?.id == routin
 
 pub fn steps_done(routine: Routine) -> Int { @today.day.steps_done(routine) }
 
-pub fn waits_for_next_tuesday(routine: Routine) -> Bool { @today.day.waits_for_next_tuesday(routine) }
+pub fn waits_for_next_tuesday(routine: Routine) -> Bool {
+  @today.day.waits_for_next_tuesday(routine)
+}
 
 pub fn explain(report: Report) -> Text { @today.day.explain(report) }
 

@@ -13,7 +13,10 @@ pub fn open_game() -> BrowserTab {
 }
 
 // Opens a game that knows those clues, with routines cut from the neighbourly way to win.
-pub fn open_with_routines(stretches: [(Str, Int, Int)], clues: List<Clue> = Clue.all) -> BrowserTab {
+pub fn open_with_routines(
+  stretches: [(Str, Int, Int)],
+  clues: List<Clue> = Clue.all,
+) -> BrowserTab {
   lived = scripts.played(scripts.neighbourly)
   var saved = Memory { knowledge: Knowledge { clues, tuesdays_lived: 8 } }
   for (name, first, last) in stretches { saved.playbook.save(name, lived, first, last) }

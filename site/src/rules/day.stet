@@ -103,6 +103,11 @@ pub fn Day.waits_for_next_tuesday(self, routine: Routine) -> Bool {
     if result and @cue(plan) is some(cue) { not is_same_run(cue.routine(), routine) }
   }
 
+  // A ticked routine that's behind the clock is never left with nothing to show.
+  claim if routine.is_placed and routine.start < @morning.now().minute {
+    result or @steps_done(routine) > 0 or @report_on(routine) is not none
+  }
+
   routine.is_placed
     and routine.start < @morning.now().minute
     and @report_on(routine) is none
