@@ -10,14 +10,6 @@ been tried only in Chromium.
     stet prove          # proves the claims
     stet test           # runs the tests, some of them in Chromium
 
-## Questions for the owner
-
-The spec doesn't settle these.
-
-- **Should a reload keep the morning?** It starts again, and steps that aren't in a routine are lost.
-- **Should the save outlast a killed browser?** It's in ordinary local storage, so a crash can lose
-  the last minute's saves, and two tabs that save in the same instant can lose one of them.
-
 ## How to play
 
 - **Explore.** Click a room to walk there. A walk takes a minute for each floor, and at least one,
@@ -39,9 +31,15 @@ The spec doesn't settle these.
   that it waits for next Tuesday, unless there's a warning to show.
 - **Win,** in one of several ways, and *Take a bow* to see that morning retold, with a waltz.
 
-The notebook and the routines are kept in the browser. A reload starts the morning again. A deed's
-time, in the notebook as in the diary, is what the clock showed when you began it. Starting afresh,
-from the help, forgets it all, and ends every offer to *Undo* in that tab.
+A deed's time, in the notebook as in the diary, is what the clock showed when you began it. The
+notebook and the routines are kept in the browser. Starting afresh, from the help, forgets them, and
+ends every offer to *Undo* in that tab.
+
+## Limits
+
+- A reload starts the morning again, so steps that aren't in a routine are lost.
+- The save is in ordinary browser storage, where a crash, or two tabs saving in one instant, can
+  lose the latest change.
 
 ## The rules that it keeps
 
@@ -110,13 +108,13 @@ new start falls within it, the explanation is "It was already running."
 - Skipping always gets the morning to 8:40, with a report on each routine that was yet to start.
 
 **Checked when a save is read:** that its routines fit in the morning, and that their ids are in
-order and below the next one. A save that fails gives a new game.
+order and below the next one. A save that fails is treated as unreadable.
 
 **Only tested:** that the page hands the whole plan to the clock and each edit to the right routine,
 that starting afresh keeps old ids out of use, what each deed requires and changes, when the clock
 pauses, which rooms are disabled, the explanations' words and when they show, the timeline's
-warnings, and play in two tabs. Each kind of refusal is read in a test that gets there by a player's
-steps.
+remarks, how long *Undo* is offered, and play in two tabs. Each kind of refusal is read in a test
+that gets there by a player's steps.
 
 ### Nothing is called saved when it isn't, and no save is set aside without a word
 
@@ -126,7 +124,8 @@ tab, and is stored with the next save that works.
 A save that can't be read isn't repaired. A new game begins, and a notice says so until it's
 dismissed. If the save is damaged while the page is open, that tab's game takes its place, and the
 notice says that instead. The old text stays where it is until the next save, which moves it to
-`butter-side-up.unread`, with a number after that if the name is taken.
+`butter-side-up.unread`, with a number after that if the name is taken. A reload shows the notice
+again only until then.
 
 **Checked by the compiler:** every save goes through the one function that looks for damage first.
 
