@@ -29,11 +29,39 @@ been tried only in Chromium.
   leave it out, or press *Take over* to call it off for one morning. You can't take a walk that
   would make you late for it. If it's saved, moved or ticked once its start has passed, its row says
   that it waits for next Tuesday, unless there's a warning to show.
+- **Rework.** *Edit,* in a routine's row, pauses the clock and lists its steps, marking the one at
+  which it stopped today. The red notice of a stop offers it too, and so does a losing ending, which
+  names the first routine that stopped. Taking over isn't a stop.
 - **Win,** in one of several ways, and *Take a bow* to see that morning retold, with a waltz.
 
 A deed's time, in the notebook as in the diary, is what the clock showed when you began it. The
 notebook and the routines are kept in the browser. Starting afresh, from the help, forgets them, and
 ends every offer to *Undo* in that tab.
+
+### Editing a routine
+
+- **Rename** it. As on saving, a name has up to 40 characters, and a blank one gets the suggestion.
+- **Trim** the steps before the chosen one, or after it. The rest keep their minutes.
+- **Add or remove a wait** between two steps, which shifts the later ones. An added wait is where the
+  step before leaves you, and can't take the routine past 8:40. A wait at either end is trimmed instead.
+- **Split** it before any step but the first. The second part is a new routine in the last row, with
+  the same tick and the suggested name.
+- **Join** a ticked routine to the next ticked one, unless they overlap or there's no time to walk.
+  In the gap you wait, and then set off at the last minute. The earlier one keeps its name and row.
+
+A refusal says why, and changes nothing. No edit is refused because a step would fail, but a routine
+that's partway through its steps can't be edited or joined.
+
+A routine whose steps have changed is like one that has been moved. Its row loses today's marks, and
+it runs today only if its start hasn't passed. If it's edited or moved back to just the steps and
+start that it ran with, it has its marks again, and no second go. Renaming changes only what it's called.
+
+*Undo* puts back the routines that this tab's latest edit touched. It's in the editor, or else under
+the timeline, until one of them is changed in any tab, or takes a step or stops in this one. Waking
+doesn't end the offer, but a reload does.
+
+The editor shows what another tab does to its routine, and closes with a notice if that's gone. An
+edit that was aimed at a routine as it no longer is, in a tab that had missed the change, is refused.
 
 ## Limits
 
