@@ -75,19 +75,26 @@ pub fn Day.new() -> Day {
   Day { morning: Morning(), running: none, reports: [] }
 }
 
-// A routine that has been moved since it ran has no report, and gets another go.
+// A routine whose start or steps have changed since it ran has no report, and gets another go.
 pub fn Day.report_on(self, routine: Routine) -> Report? {
   claim every report: Report {
-    is_about_it = report.routine.id == routine.id and report.routine.start == routine.start
+    is_about_it = report.routine.id == routine.id
+      and report.routine.start == routine.start
+      and report.routine.steps == routine.steps
     (result == report) == (@reports.has(report) and is_about_it)
   }
 
   @reports.first_where(report => is_same_run(report.routine, routine))
 }
 
-fn is_same_run(a: Routine, b: Routine) -> Bool { a.id == b.id and a.start == b.start }
+fn is_same_run(a: Routine, b: Routine) -> Bool {
+  a.id == b.id and a.start == b.start and a.steps == b.steps
+}
 
 pub fn Day.steps_done(self, routine: Routine) -> Int {
+  // Whatever has been done to a routine, each step that counts as done was taken at its minute.
+  claim was_followed(@morning, routine, result)
+
   if @running is some(other) and is_same_run(other, routine) {
     return @morning.now().minute - routine.start
   }

@@ -126,3 +126,26 @@ test "wherever a routine is moved in a run, it's busy only with another, even on
   expect stops(today) == ["Chores at {start}: {why}"]
   expect today.morning.steps()[..9] == scripts.steps_of(scripts.neighbourly)[..9]
 }
+
+test "a routine keeps its marks under a new name, and loses them with new steps" {
+  book = book_of([("Shoe", 14, 18)])
+  shoe = book.routines[0]
+  (minute, done) = each((16, 2), (40, 5))
+  var today = Day()
+  run_until(edit today, book, minute)
+  expect today.steps_done(Routine { ..shoe, name: "Errands" }) == done
+
+  shorter = Routine { ..shoe, steps: shoe.steps[..3] }
+  expect today.steps_done(shorter) == 0 and today.waits_for_next_tuesday(shorter)
+}
+
+test "new steps give a routine that was called off another go, and a new name doesn't" {
+  shoe = book_of([("Shoe", 14, 18)]).routines[0]
+  var today = Day()
+  run_until(edit today, book_of([("Shoe", 14, 18)]), 14)
+  today.take_over([shoe])
+  expect today.cue([Routine { ..shoe, name: "Errands" }]) is none
+
+  shorter = Routine { ..shoe, steps: shoe.steps[..3] }
+  expect today.cue([shorter]) == :perform(shorter)
+}
