@@ -87,3 +87,8 @@ pub const sneaky: List<Direction> = [
   :act(:stand_ladder), :act(:put_clock_back), :go(:lobby), :until(37), :act(:sign_for_parcel),
   :until(40),
 ]
+
+// The work in that morning, as routines with their first and last minutes.
+pub const sneaky_stretches: List<(Str, Int, Int)> = [
+  ("Shoe", 14, 18), ("Door", 24, 24), ("Ladder", 28, 34), ("Parcel", 37, 37),
+]

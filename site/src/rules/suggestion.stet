@@ -29,3 +29,10 @@ pub fn name(steps: [Step]) -> Text {
 
   (steps.last_where(step => step.deed.is_work()) else steps[steps.size - 1]).describe()
 }
+
+// What a routine is called, given what the player typed for its name.
+pub fn chosen_name(typed: Str, steps: [Step]) -> Text {
+  require not steps.is_empty()
+
+  if typed.is_blank() { name(steps) } else { typed.trim() }
+}

@@ -20,7 +20,7 @@ pub view SaveDialog(on.close) {
   live usual_name = suggestion.name(@steps)
 
   fn save() {
-    chosen_name: Text = if @name.is_blank() { @usual_name } else { @name.trim() }
+    chosen_name = suggestion.chosen_name(@name, @steps)
     if game.save_routine(chosen_name, @range.low, @range.high) {
       toasts.show(
         "Saved for {clock.time(@range.low)} on later Tuesdays. Drag it to change the time.",

@@ -1,0 +1,101 @@
+// Reworking a routine without living it again. Nothing here looks at the residents, so an edit is
+// never refused because a step would fail.
+import ./clock
+import ./deeds { Step }
+import ./routines { Routine }
+import ./suggestion
+
+pub type Refusal = nothing_before | nothing_after | not_a_wait | wait_at_end | past_landing
+
+pub fn Refusal.explain(self) -> Text {
+  match self {
+    :nothing_before => "There’s no step before this one."
+    :nothing_after => "There’s no step after this one."
+    :not_a_wait => "This step isn’t a wait."
+    :wait_at_end => "This wait isn’t between two steps."
+    :past_landing => "Another wait would run it past {clock.time(clock.landing)}."
+  }
+}
+
+fn renamed(routine: Routine, typed: Str) -> Routine {
+  claim result == Routine { ..routine, name: result.name }
+
+  Routine { ..routine, name: suggestion.chosen_name(typed, routine.steps) }
+}
+
+// Each of the part's steps is in the whole, at the same minute.
+spec fn is_part_of(part: Routine, whole: Routine) -> Bool {
+  whole.start <= part.start
+    and part.end() <= whole.end()
+    and every i in 0..part.steps.size { part.steps[i] == whole.steps[part.start - whole.start + i] }
+}
+
+spec fn has_same_row(a: Routine, b: Routine) -> Bool {
+  a.id == b.id and a.name == b.name and a.is_placed == b.is_placed
+}
+
+fn trimmed_before(routine: Routine, index: Int) -> Routine {
+  require 0 <= index < routine.steps.size
+  claim fails == (index == 0)
+  claim if succeeds {
+    is_part_of(result, routine) and has_same_row(result, routine)
+  }
+
+  claim if succeeds {
+    result.start == routine.start + index and result.end() == routine.end()
+  }
+
+  if index == 0 { fail Refusal.nothing_before }
+  Routine { ..routine, steps: routine.steps[index..], start: routine.start + index }
+}
+
+fn trimmed_after(routine: Routine, index: Int) -> Routine {
+  require 0 <= index < routine.steps.size
+  claim fails == (index == routine.steps.size - 1)
+  claim if succeeds {
+    is_part_of(result, routine) and has_same_row(result, routine)
+  }
+
+  claim if succeeds {
+    result.start == routine.start and result.steps.size == index + 1
+  }
+
+  if index == routine.steps.size - 1 { fail Refusal.nothing_after }
+  Routine { ..routine, steps: routine.steps[..index + 1] }
+}
+
+// The two differ only by a wait at that index, which puts the later steps off by a minute.
+spec fn has_extra_wait(longer: Routine, shorter: Routine, index: Int) -> Bool {
+  has_same_row(longer, shorter)
+    and longer.start == shorter.start
+    and longer.steps.size == shorter.steps.size + 1
+    and longer.steps.get(index)?.deed == :wait
+    and every i in 0..shorter.steps.size { shorter.steps[i] == longer.steps[i + Int(i >= index)] }
+}
+
+fn with_wait(routine: Routine, index: Int) -> Routine {
+  require 0 <= index < routine.steps.size
+  claim succeeds == (index > 0 and routine.end() < 40)
+  claim if succeeds {
+    has_extra_wait(result, routine, index)
+      and result.steps[index].place == routine.steps[index - 1].place
+  }
+
+  if index == 0 { fail Refusal.nothing_before }
+  if routine.end() == clock.landing { fail Refusal.past_landing }
+  var steps = routine.steps
+  steps.insert(index, Step { deed: :wait, place: routine.steps[index - 1].place })
+  Routine { ..routine, steps }
+}
+
+fn without_wait(routine: Routine, index: Int) -> Routine {
+  require 0 <= index < routine.steps.size
+  claim succeeds == (0 < index < routine.steps.size - 1 and routine.steps[index].deed == :wait)
+  claim if succeeds { has_extra_wait(routine, result, index) }
+
+  if routine.steps[index].deed != :wait { fail Refusal.not_a_wait }
+  if index == 0 or index == routine.steps.size - 1 { fail Refusal.wait_at_end }
+  var steps = routine.steps
+  _ = steps.remove(index)
+  Routine { ..routine, steps }
+}
