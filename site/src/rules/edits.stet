@@ -2,10 +2,18 @@
 // never refused because a step would fail.
 import ./clock
 import ./deeds { Step }
+import ./places { Place }
 import ./routines { Routine }
 import ./suggestion
 
-pub type Refusal = nothing_before | nothing_after | not_a_wait | wait_at_end | past_landing
+pub type Refusal =
+  | nothing_before
+  | nothing_after
+  | not_a_wait
+  | wait_at_end
+  | past_landing
+  | overlaps(other: Text)
+  | too_far(other: Text, minutes: Int)
 
 pub fn Refusal.explain(self) -> Text {
   match self {
@@ -14,6 +22,8 @@ pub fn Refusal.explain(self) -> Text {
     :not_a_wait => "This step isn’t a wait."
     :wait_at_end => "This wait isn’t between two steps."
     :past_landing => "Another wait would run it past {clock.time(clock.landing)}."
+    :overlaps(other) => "It overlaps “{other}”, so they can’t be joined."
+    :too_far(other, minutes) => "There’s too little time to walk to “{other}”, which takes {minutes.with_noun("minute", "minutes")}."
   }
 }
 
@@ -98,4 +108,77 @@ fn without_wait(routine: Routine, index: Int) -> Routine {
   var steps = routine.steps
   _ = steps.remove(index)
   Routine { ..routine, steps }
+}
+
+fn split(routine: Routine, index: Int, new_id: Int) -> (Routine, Routine) {
+  require 0 <= index < routine.steps.size
+  claim fails == (index == 0)
+
+  // Between them the parts have every step, at its old minute.
+  claim if succeeds {
+    (first, second) = result
+    is_part_of(first, routine)
+      and is_part_of(second, routine)
+      and first.start == routine.start
+      and first.end() == second.start
+      and second.start == routine.start + index
+      and second.end() == routine.end()
+      and has_same_row(first, routine)
+      and second.id == new_id
+      and second.is_placed == routine.is_placed
+  }
+
+  rest = trimmed_before(routine, index)
+  (
+    trimmed_after(routine, index - 1),
+    Routine { ..rest, id: new_id, name: suggestion.name(rest.steps) },
+  )
+}
+
+// What the timeline does with a free minute, if you're at that place.
+spec fn step_before(next: Routine, place: Place, minute: Int) -> Step {
+  if next.start - minute <= next.minutes_from(place) {
+    Step { deed: :walk, place: place.toward(next.steps[0].place) }
+  } else {
+    Step { deed: :wait, place }
+  }
+}
+
+fn joined(first: Routine, next: Routine) -> Routine {
+  spec left_at = first.steps[first.steps.size - 1].place
+  claim succeeds == (first.end() + next.minutes_from(left_at) <= next.start)
+  claim if succeeds {
+    is_part_of(first, result)
+      and is_part_of(next, result)
+      and result.start == first.start
+      and result.end() == next.end()
+      and has_same_row(result, first)
+  }
+
+  claim if succeeds {
+    every i in first.steps.size..next.start - first.start {
+      result.steps[i] == step_before(next, result.steps[i - 1].place, first.start + i)
+    }
+  }
+
+  // The gap never leaves you short of where the later routine begins.
+  claim if succeeds {
+    next.minutes_from(result.steps[next.start - first.start - 1].place) == 0
+  }
+
+  if first.end() > next.start { fail Refusal.overlaps(next.name) }
+  var steps = first.steps, place = first.steps[first.steps.size - 1].place
+  walk = next.minutes_from(place)
+  if first.end() + walk > next.start { fail Refusal.too_far(next.name, walk) }
+
+  for minute in first.end()..next.start {
+    if minute < next.start - walk {
+      steps.push(Step { deed: :wait, place })
+    } else {
+      place = place.toward(next.steps[0].place)
+      steps.push(Step { deed: :walk, place })
+    }
+  }
+
+  Routine { ..first, steps: steps + next.steps }
 }

@@ -12,6 +12,8 @@ fn four_routines() -> Playbook {
 
 fn shoe() -> Routine { four_routines().routines[0] }
 
+fn door() -> Routine { four_routines().routines[1] }
+
 fn ladder() -> Routine { four_routines().routines[2] }
 
 fn listing(routine: Routine) -> List<Text> {
@@ -48,4 +50,33 @@ test "a wait is added or removed only between two steps, and within the morning"
   latest = with_wait(ladder().starting_near(32), 1)
   expect latest.end() == 40
   expect with_wait(latest, 1) fails Refusal.past_landing
+}
+
+test "the second part of a split has the same tick, and the name that saving would suggest" {
+  is_placed = each(true, false)
+  (first, second) = split(Routine { ..shoe(), is_placed }, 3, 5)
+  expect first == Routine { id: 1, name: "Shoe", steps: shoe().steps[..3], start: 14, is_placed }
+  expect (second.id, second.name, second.is_placed) == (5, "Give Juno her shoe", is_placed)
+  expect listing(second) == ["17 Walk to Juno’s room", "18 Give Juno her shoe"]
+  expect split(shoe(), 0, 5) fails Refusal.nothing_before
+}
+
+test "a join waits, and then sets off at the last minute" {
+  expect listing(joined(shoe(), door()))[4..] == [
+    "18 Give Juno her shoe", "19 Wait in Juno’s room", "20 Wait in Juno’s room",
+    "21 Wait in Juno’s room", "22 Walk to the top landing", "23 Walk to the roof",
+    "24 Shut the roof door",
+  ]
+}
+
+test "a join is refused for an overlap or a short gap, and not for a step that will fail" {
+  expect joined(shoe(), door().starting_near(each(14, 18))) fails Refusal.overlaps("Door")
+  expect joined(shoe(), door().starting_near(each(19, 20))) fails Refusal.too_far("Door", 2)
+  expect listing(joined(shoe(), door().starting_near(21)))[5..]
+    == ["19 Walk to the top landing", "20 Walk to the roof", "21 Shut the roof door"]
+}
+
+test "joining the parts of a split gives the routine back, even if one begins with a walk" {
+  (first, second) = split(ladder(), each(1..7), 5)
+  expect joined(first, second) == ladder()
 }
