@@ -7,27 +7,35 @@ import ./routines { Routine }
 import ./suggestion
 
 pub type Refusal =
+  | changed_elsewhere
+  | under_way(name: Text)
   | nothing_before
   | nothing_after
   | not_a_wait
   | wait_at_end
   | past_landing
+  | unticked
+  | nothing_to_join
   | overlaps(other: Text)
   | too_far(other: Text, minutes: Int)
 
 pub fn Refusal.explain(self) -> Text {
   match self {
+    :changed_elsewhere => "Another tab has just changed your routines. Have another look first."
+    :under_way(name) => "“{name}” is partway through its steps, so it can’t be edited or joined."
     :nothing_before => "There’s no step before this one."
     :nothing_after => "There’s no step after this one."
     :not_a_wait => "This step isn’t a wait."
     :wait_at_end => "This wait isn’t between two steps."
     :past_landing => "Another wait would run it past {clock.time(clock.landing)}."
+    :unticked => "Only a ticked routine can be joined."
+    :nothing_to_join => "There’s no ticked routine after this one to join it to."
     :overlaps(other) => "It overlaps “{other}”, so they can’t be joined."
     :too_far(other, minutes) => "There’s too little time to walk to “{other}”, which takes {minutes.with_noun("minute", "minutes")}."
   }
 }
 
-fn renamed(routine: Routine, typed: Str) -> Routine {
+pub fn renamed(routine: Routine, typed: Str) -> Routine {
   claim result == Routine { ..routine, name: result.name }
 
   Routine { ..routine, name: suggestion.chosen_name(typed, routine.steps) }
@@ -44,7 +52,7 @@ spec fn has_same_row(a: Routine, b: Routine) -> Bool {
   a.id == b.id and a.name == b.name and a.is_placed == b.is_placed
 }
 
-fn trimmed_before(routine: Routine, index: Int) -> Routine {
+pub fn trimmed_before(routine: Routine, index: Int) -> Routine {
   require 0 <= index < routine.steps.size
   claim fails == (index == 0)
   claim if succeeds {
@@ -59,7 +67,7 @@ fn trimmed_before(routine: Routine, index: Int) -> Routine {
   Routine { ..routine, steps: routine.steps[index..], start: routine.start + index }
 }
 
-fn trimmed_after(routine: Routine, index: Int) -> Routine {
+pub fn trimmed_after(routine: Routine, index: Int) -> Routine {
   require 0 <= index < routine.steps.size
   claim fails == (index == routine.steps.size - 1)
   claim if succeeds {
@@ -83,7 +91,7 @@ spec fn has_extra_wait(longer: Routine, shorter: Routine, index: Int) -> Bool {
     and every i in 0..shorter.steps.size { shorter.steps[i] == longer.steps[i + Int(i >= index)] }
 }
 
-fn with_wait(routine: Routine, index: Int) -> Routine {
+pub fn with_wait(routine: Routine, index: Int) -> Routine {
   require 0 <= index < routine.steps.size
   claim succeeds == (index > 0 and routine.end() < 40)
   claim if succeeds {
@@ -98,7 +106,7 @@ fn with_wait(routine: Routine, index: Int) -> Routine {
   Routine { ..routine, steps }
 }
 
-fn without_wait(routine: Routine, index: Int) -> Routine {
+pub fn without_wait(routine: Routine, index: Int) -> Routine {
   require 0 <= index < routine.steps.size
   claim succeeds == (0 < index < routine.steps.size - 1 and routine.steps[index].deed == :wait)
   claim if succeeds { has_extra_wait(routine, result, index) }
@@ -110,7 +118,7 @@ fn without_wait(routine: Routine, index: Int) -> Routine {
   Routine { ..routine, steps }
 }
 
-fn split(routine: Routine, index: Int, new_id: Int) -> (Routine, Routine) {
+pub fn split(routine: Routine, index: Int, new_id: Int) -> (Routine, Routine) {
   require 0 <= index < routine.steps.size
   claim fails == (index == 0)
 
@@ -144,7 +152,7 @@ spec fn step_before(next: Routine, place: Place, minute: Int) -> Step {
   }
 }
 
-fn joined(first: Routine, next: Routine) -> Routine {
+pub fn joined(first: Routine, next: Routine) -> Routine {
   spec left_at = first.steps[first.steps.size - 1].place
   claim succeeds == (first.end() + next.minutes_from(left_at) <= next.start)
   claim if succeeds {

@@ -1,20 +1,10 @@
-import ./routines { Playbook }
 import ./scripts
 
-// Left alone, these win.
-fn four_routines() -> Playbook {
-  lived = scripts.played(scripts.sneaky)
-  var book = Playbook()
-  for (name, first, last) in scripts.sneaky_stretches { book.save(name, lived, first, last) }
+fn shoe() -> Routine { scripts.four_routines().routines[0] }
 
-  book
-}
+fn door() -> Routine { scripts.four_routines().routines[1] }
 
-fn shoe() -> Routine { four_routines().routines[0] }
-
-fn door() -> Routine { four_routines().routines[1] }
-
-fn ladder() -> Routine { four_routines().routines[2] }
+fn ladder() -> Routine { scripts.four_routines().routines[2] }
 
 fn listing(routine: Routine) -> List<Text> {
   List.filled_by(routine.steps.size, i => "{routine.start + i} {routine.steps[i].describe()}")

@@ -53,6 +53,10 @@ pub Playbook is Json
 
 pub fn Playbook.new() -> Playbook { Playbook {} }
 
+pub fn Playbook.find(self, id: Int) -> Routine? { @routines.first_where(routine => routine.id == id) }
+
+pub fn Playbook.unused_id(self) -> Int { @next_id }
+
 // Saves a stretch of the morning, and places it at the minutes when it worked.
 pub fn Playbook.save(edit self, name: Str, lived: Morning, first: Int, last: Int) {
   require clock.waking <= first <= last < lived.now().minute
@@ -116,6 +120,28 @@ pub fn Playbook.restore(edit self, routine: Routine) {
   @next_id = max(@next_id, routine.id + 1)
 }
 
+pub spec fn have_own_ids(some_routines: [Routine]) -> Bool {
+  every a in some_routines {
+    every b in some_routines { a.id != b.id or a == b }
+  }
+}
+
+// Takes some routines out and puts others in. Each goes in the row that its id gives it.
+pub fn Playbook.exchange(edit self, leaving: [Routine], coming: [Routine]) {
+  proved require have_own_ids(coming)
+  proved require every routine in @routines {
+    leaving.has(routine) or every other in coming { other.id != routine.id }
+  }
+
+  claim every routine: Routine {
+    @routines.has(routine)
+      == (coming.has(routine) or (old @routines.has(routine) and not leaving.has(routine)))
+  }
+
+  @routines.retain(routine => not leaving.has(routine))
+  for routine in coming { @restore(routine) }
+}
+
 // The sooner routine comes first, or the older one in a tie.
 pub spec fn is_in_order(plan: [Routine]) -> Bool {
   every later in 0..plan.size {
@@ -136,6 +162,23 @@ pub fn Playbook.plan(self) -> List<Routine> {
   claim is_in_order(result)
 
   @routines.filter(routine => routine.is_placed).sorted_by(routine => routine.start)
+}
+
+// The ticked routine that follows a ticked one in running order.
+pub fn Playbook.next_after(self, routine: Routine) -> Routine? {
+  claim if result is some(next) {
+    @routines.has(next) and next.is_placed and goes_before(routine, next)
+  }
+
+  claim every other in @routines {
+    if @routines.has(routine) and routine.is_placed and other.is_placed and goes_before(routine, other) {
+      result is some(next) and not goes_before(other, next)
+    }
+  }
+
+  plan = @plan()
+  position = try plan.find(routine)
+  plan.get(position + 1)
 }
 
 // What the timeline alone shows about the way into a routine. Clashes with the residents only come

@@ -3,6 +3,7 @@ import ./clock
 import ./deeds { Deed, Step }
 import ./morning { Morning }
 import ./places { Place }
+import ./routines { Playbook }
 import ./scenes { Scene }
 
 pub type Direction = go(Place) | act(Deed) | until(Int)
@@ -88,7 +89,13 @@ pub const sneaky: List<Direction> = [
   :until(40),
 ]
 
-// The work in that morning, as routines with their first and last minutes.
-pub const sneaky_stretches: List<(Str, Int, Int)> = [
-  ("Shoe", 14, 18), ("Door", 24, 24), ("Ladder", 28, 34), ("Parcel", 37, 37),
-]
+// The work in that morning. Left alone, these win.
+pub fn four_routines() -> Playbook {
+  lived = played(sneaky)
+  var book = Playbook()
+  book.save("Shoe", lived, 14, 18)
+  book.save("Door", lived, 24, 24)
+  book.save("Ladder", lived, 28, 34)
+  book.save("Parcel", lived, 37, 37)
+  book
+}
