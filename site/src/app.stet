@@ -7,6 +7,7 @@ import ./art/stage { Stage }
 import ./art/toast { Slice }
 import ./game
 import ./ui/controls { Controls, Shortcut }
+import ./ui/editor { Editor }
 import ./ui/ending { Ending }
 import ./ui/help { Help, Welcome }
 import ./ui/performance { Performance }
@@ -18,7 +19,7 @@ import ./ui/timeline { Timeline }
 // What outlasts a Tuesday changes only when you learn, edit a routine, or agree to start afresh.
 claim never uses Storage.set except [
   game.take_notes, game.save_routine, game.move_routine, game.place_routine, game.forget_routine,
-  game.restore_routine, game.forget_everything,
+  game.restore_routine, game.edit_routine, game.forget_everything,
 ]
 
 claim before game.forget_everything() { dialog.confirm returned true }
@@ -73,6 +74,7 @@ view Game() {
       some(:saving) => <SaveDialog on.close={@interlude = none}/>
       else => {}
     }
+    <Editor/>
     <dialog.ConfirmDialog/>
     <toasts.ToastList/>
     <tooltips.Tooltips/>

@@ -7,6 +7,7 @@ import ./rules/day { Day, Report }
 import ./rules/deeds { Deed, Step }
 import ./rules/memory { Memory }
 import ./rules/places { Place }
+import ./rules/revisions { Edit }
 import ./rules/routines { Routine }
 import ./rules/world { World }
 
@@ -43,6 +44,11 @@ pub fn clues_found_at(minute: Int) -> List<Clue> {
 }
 
 pub fn report_on(routine: Routine) -> Report? { @today.day.report_on(routine) }
+
+pub fn stop_of(routine: Routine) -> Report? {
+  report = try report_on(routine)
+  if report.is_stop() { report } else { none }
+}
 
 pub fn is_under_way(routine: Routine) -> Bool { @today.day.running?.id == routine.id }
 
@@ -140,6 +146,14 @@ pub fn forget_routine(id: Int) { change_save(it => it.playbook.forget(id)) }
 
 pub fn restore_routine(routine: Routine) { change_save(it => it.playbook.restore(routine)) }
 
+// Fails with a refusal, or returns whether the browser has stored the edit. This tab has it either
+// way.
+pub fn edit_routine(seen: Routine, change: Edit) -> Bool {
+  running = @today.day.running
+  _ = change_save(it => revisions.revise(edit it.playbook, seen, change, running))
+  not @saved.has_failed
+}
+
 fn begin(errand: Errand) {
   @today.errand = errand
   carry_on()
@@ -193,7 +207,7 @@ fn take_notes(index: Int) -> Bool {
 
 // A change sets aside any text that can't be read. So look first, since a tab that was frozen
 // won't have heard of it.
-fn change_save<R: Owned>(make_change: pure fn(edit Memory) -> R) -> R {
+fn change_save<R: Owned, E>(make_change: pure fn(edit Memory) -> R fails E) -> R fails E {
   @saved.read_again()
   announce_damage()
   answer = @saved.change(make_change)

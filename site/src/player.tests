@@ -3,6 +3,7 @@ import json
 import test_tabs { BrowserTab, becomes_true, css, open_tab }
 import ./rules/clues { Clue }
 import ./rules/memory { Knowledge, Memory }
+import ./rules/routines { Playbook }
 import ./rules/scripts
 
 pub fn open_game() -> BrowserTab {
@@ -18,9 +19,16 @@ pub fn open_with_routines(
   clues: List<Clue> = Clue.all,
 ) -> BrowserTab {
   lived = scripts.played(scripts.neighbourly)
-  var saved = Memory { knowledge: Knowledge { clues, tuesdays_lived: 8 } }
-  for (name, first, last) in stretches { saved.playbook.save(name, lived, first, last) }
+  var playbook = Playbook()
+  for (name, first, last) in stretches { playbook.save(name, lived, first, last) }
 
+  open_with(playbook, clues)
+}
+
+pub fn open_with_four_routines() -> BrowserTab { open_with(scripts.four_routines(), Clue.all) }
+
+fn open_with(playbook: Playbook, clues: List<Clue>) -> BrowserTab {
+  saved = Memory { knowledge: Knowledge { clues, tuesdays_lived: 8 }, playbook }
   tab = open_game()
   tab.store(:local, "butter-side-up", json.encode(saved))
   tab.reload()
@@ -41,4 +49,39 @@ pub fn wait_for_stop(tab: BrowserTab) {
 
 pub fn idle_until(tab: BrowserTab, wanted: Str) {
   while time(tab) < wanted { tab.click("Wait a minute") }
+}
+
+pub fn rows(tab: BrowserTab) -> List<Text> { tab.texts(css(".routine .name")) }
+
+// What a routine's block shows, such as "5 from 8:14, 2 done, 1 stopped".
+pub fn block(tab: BrowserTab, name: Str) -> Text {
+  cells = "[aria-label='Start of {name}'] .cell"
+  start = tab.attribute("Start of {name}", "aria-valuetext") else panic("a block has a start")
+  var text = "{tab.count(css(cells))} from {start}"
+  for (class, word) in [("done", "done"), ("failed", "stopped")] {
+    count = tab.count(css("{cells}.{class}"))
+    if count > 0 { text.add(", {count} {word}") }
+  }
+
+  text
+}
+
+pub fn slide(tab: BrowserTab, name: Str, minutes: Int) {
+  for _ in 0..minutes.abs() {
+    tab.press_in("Start of {name}", if minutes < 0 { "left" } else { "right" })
+  }
+}
+
+// Opens a routine's editor, clicks each target, and closes it.
+pub fn rework(tab: BrowserTab, name: Str, targets: [Str]) {
+  tab.click("Edit {name}")
+  for target in targets { tab.click(target) }
+
+  tab.click("Close")
+}
+
+pub fn rename(tab: BrowserTab, name: Str, typed: Str) {
+  tab.click("Edit {name}")
+  tab.type("Name", typed)
+  for target in ["Rename", "Close"] { tab.click(target) }
 }

@@ -8,6 +8,22 @@ dialog h2 { font-size: 1.6rem }
 .strip svg { max-width: 100% }
 .strip .unchosen { opacity: 0.3 }
 
+/* The steps scroll, so that the edits stay in view and in one place under them. */
+dialog.editor { display: flex; flex-direction: column; gap: 12px; max-height: calc(100dvh - 24px); overflow-wrap: anywhere }
+dialog.editor > * { flex: none; margin: 0 }
+.editor header { display: flex; align-items: start; justify-content: space-between; gap: 8px }
+.editor button { flex: none }
+.editor form { display: flex; flex-direction: row; align-items: end; gap: 8px; max-width: none }
+.editor form label { flex: 1; min-width: 0 }
+.editor .steps { flex: 0 1 auto; height: 19rem; min-height: 5.5rem; padding: 4px; overflow-y: auto; border-radius: var(--radius); background: #fbf1dc }
+.steps label { display: flex; align-items: center; gap: 8px; width: auto; padding: 5px 8px; border-radius: 6px; font-weight: 400 }
+.steps label > :is(input, svg) { flex: none }
+.steps label:has(:checked) { box-shadow: inset 0 0 0 1.5px var(--ink); background: var(--pale-butter) }
+.steps .stopped { color: var(--jam); font-weight: 700 }
+.steps .why { padding: 0 8px 5px 2rem; color: var(--jam); font-style: italic }
+.edits { display: grid; grid-template-columns: repeat(3, 1fr); gap: 8px }
+.refusal { color: var(--jam); font-weight: 600 }
+
 dialog.help { display: grid; gap: 18px }
 dialog.help > * { margin: 0 }
 .premise { display: grid; grid-template-columns: 1fr 1fr; align-items: center; gap: 20px }

@@ -53,7 +53,9 @@ pub Playbook is Json
 
 pub fn Playbook.new() -> Playbook { Playbook {} }
 
-pub fn Playbook.find(self, id: Int) -> Routine? { @routines.first_where(routine => routine.id == id) }
+pub fn Playbook.find(self, id: Int) -> Routine? {
+  @routines.first_where(routine => routine.id == id)
+}
 
 pub fn Playbook.unused_id(self) -> Int { @next_id }
 
@@ -171,7 +173,10 @@ pub fn Playbook.next_after(self, routine: Routine) -> Routine? {
   }
 
   claim every other in @routines {
-    if @routines.has(routine) and routine.is_placed and other.is_placed and goes_before(routine, other) {
+    if @routines.has(routine)
+        and routine.is_placed
+        and other.is_placed
+        and goes_before(routine, other) {
       result is some(next) and not goes_before(other, next)
     }
   }

@@ -17,7 +17,7 @@ fn in_words(routine: Routine) -> Text {
 
 pub view Block(routine: Routine, edit drag: Drag?) {
   live done = game.steps_done(routine)
-  live is_stopped = game.report_on(routine) is some(report) and report.is_stop()
+  live is_stopped = game.stop_of(routine) is not none
   live start = @drag?.start else routine.start
 
   fn grab(event: PointerEvent) {

@@ -5,6 +5,7 @@ import ../game
 import ../rules/clock
 import ../rules/routines { Routine }
 import ./block { Block, Drag }
+import ./editor { EditButton }
 import ./track { Span, Track }
 
 action forget(routine: Routine) {
@@ -70,6 +71,7 @@ view RoutineTools(routine: Routine) {
       disabled={@is_locked}
       on.click={game.move_routine(routine.id, routine.start + 1)}
     />
+    <EditButton class="ghost" aria-label="Edit {routine.name}" routine={routine}/>
     <Tool
       label="Forget {routine.name}"
       symbol={icons.trash_2}

@@ -1,0 +1,181 @@
+import test_tabs { BrowserTab, css }
+import ../player { block, choose, open_with_four_routines, rework, rows, slide, time }
+
+with test_tabs
+
+const join = "Join to the next"
+
+fn steps(tab: BrowserTab) -> List<Text> { tab.texts(css(".steps label")) }
+
+fn chosen(tab: BrowserTab) -> List<Text> { tab.texts(css(".steps label:has(:checked)")) }
+
+// Clicks an edit that has to change nothing, and returns the reason that's given.
+fn refusal(tab: BrowserTab, target: Str) -> Text {
+  before = (steps(tab), tab.stored(:local, "butter-side-up"))
+  tab.click(target)
+  expect (steps(tab), tab.stored(:local, "butter-side-up")) == before
+  tab.texts(css(".refusal"))[0]
+}
+
+fn lived_steps(tab: BrowserTab) -> List<Text?> {
+  List.filled_by(tab.count(css(".lived .cell")), i => {
+    tab.attribute(css(".lived .track > :nth-last-child({i + 1}) .cell"), "aria-label")
+  })
+}
+
+test "Edit pauses the clock, and lists the steps with their times" {
+  tab = open_with_four_routines()
+  for target in ["Let it run", "Edit Shoe"] { tab.click(target) }
+  for key in ["w", "p"] { tab.press(key) }
+
+  test_tabs.wait(10s)
+  expect time(tab) == "8:11" and tab.count(css(".stopped")) == 0
+  expect steps(tab) == [
+    "8:14 Rescue the rolls", "8:15 Walk to the first landing", "8:16 Swap a roll for the shoe",
+    "8:17 Walk to Juno’s room", "8:18 Give Juno her shoe",
+  ]
+}
+
+test "the chosen step stays chosen through the edits around it" {
+  tab = open_with_four_routines()
+  for target in ["Edit Shoe", "8:16 Swap a roll for the shoe"] { tab.click(target) }
+  for target in ["Add a wait before", "Trim all before", "Trim all after"] {
+    tab.click(target)
+    expect chosen(tab) == ["8:17 Swap a roll for the shoe"]
+  }
+
+  expect block(tab, "Shoe") == "1 from 8:17"
+}
+
+test "four routines that are joined into one make the same morning, after a reload" {
+  set_time_limit(120s)
+  tab = open_with_four_routines()
+  tab.click("Skip to 8:40")
+  usual = lived_steps(tab)
+  for target in ["Wake up again", "Edit Shoe", join] { tab.click(target) }
+
+  expect rows(tab) == ["Shoe", "Ladder", "Parcel"]
+  expect steps(tab)[4..] == [
+    "8:18 Give Juno her shoe", "8:19 Wait in Juno’s room", "8:20 Wait in Juno’s room",
+    "8:21 Wait in Juno’s room", "8:22 Walk to the top landing", "8:23 Walk to the roof",
+    "8:24 Shut the roof door",
+  ]
+  for _ in 0..2 { tab.click(join) }
+
+  tab.reload()
+  expect rows(tab) == ["Shoe"] and block(tab, "Shoe") == "24 from 8:14"
+  tab.click("Skip to 8:40")
+  expect usual.size == 30 and lived_steps(tab) == usual and tab.is_visible("Take a bow")
+}
+
+test "a routine that has stopped is renamed and split, and that same morning is won" {
+  set_time_limit(120s)
+  tab = open_with_four_routines()
+  slide(tab, "Door", -2)
+  rework(tab, "Shoe", [join])
+  choose(tab, "Let it run")
+  expect time(tab) == "8:22"
+  expect tab.texts(css(".stop p"))
+    == ["Step 9: Shut the roof door", "Juno is here, and won’t have it."]
+  so_far = lived_steps(tab)
+
+  player.rename(tab, "Shoe", "Errands")
+  expect block(tab, "Errands") == "9 from 8:14, 8 done, 1 stopped"
+  expect tab.count(css(".autopilot")) == 0
+
+  tab.click("Edit Errands")
+  expect tab.texts(css(".stopped, .steps .why"))
+    == ["8:22 Shut the roof door", "It stopped here. Juno is here, and won’t have it."]
+  for target in ["Split before", "Close"] { tab.click(target) }
+
+  expect rows(tab) == ["Errands", "Ladder", "Parcel", "Shut the roof door"]
+  slide(tab, "Shut the roof door", 2)
+  expect block(tab, "Errands") == "8 from 8:14"
+    and block(tab, "Shut the roof door") == "1 from 8:24"
+  expect tab.texts(css(".remark")) == ["Waits for next Tuesday."]
+  expect so_far.size == 12 and lived_steps(tab) == so_far
+  tab.click("Skip to 8:40")
+  expect tab.is_visible("Take a bow")
+}
+
+test "a join is refused if there's no time for it, and not because Juno will stop it" {
+  set_time_limit(120s)
+  tab = open_with_four_routines()
+  for (minutes, why) in [
+    (-6, "It overlaps “Door”, so they can’t be joined."),
+    (2, "There’s too little time to walk to “Door”, which takes 2 minutes."),
+  ] {
+    slide(tab, "Door", minutes)
+    tab.click("Edit Shoe")
+    expect refusal(tab, join) == why
+    tab.click("Close")
+  }
+
+  slide(tab, "Door", 1)
+  for target in ["Edit Shoe", join] { tab.click(target) }
+
+  expect steps(tab)[5..]
+    == ["8:19 Walk to the top landing", "8:20 Walk to the roof", "8:21 Shut the roof door"]
+}
+
+test "the last routine has nothing to join, and a single step can't be split or trimmed" {
+  tab = open_with_four_routines()
+  tab.click("Edit Parcel")
+  expect refusal(tab, join) == "There’s no ticked routine after this one to join it to."
+  expect refusal(tab, "Split before") == "There’s no step before this one."
+  expect refusal(tab, "Trim all after") == "There’s no step after this one."
+  expect refusal(tab, "Trim all before") == "There’s no step before this one."
+  expect refusal(tab, "Remove this wait") == "This step isn’t a wait."
+}
+
+test "a wait can take a routine up to 8:40, and no further" {
+  tab = open_with_four_routines()
+  slide(tab, "Ladder", 4)
+  for target in ["Edit Ladder", "8:38 Put the clock back", "Add a wait before"] {
+    tab.click(target)
+  }
+
+  expect steps(tab)[6..] == ["8:38 Wait in Mr Pell’s kitchen", "8:39 Put the clock back"]
+  expect refusal(tab, "Add a wait before") == "Another wait would run it past 8:40."
+  for target in ["8:38 Wait in Mr Pell’s kitchen", "Trim all before"] {
+    tab.click(target)
+    expect tab.count(css(".refusal")) == 0
+  }
+
+  expect refusal(tab, "Remove this wait") == "This wait isn’t between two steps."
+}
+
+test "a routine can be edited until its first step, and then not until it's over" {
+  set_time_limit(120s)
+  tab = open_with_four_routines()
+  choose(tab, "Wait until 8:14")
+  rework(tab, "Shoe", ["8:16 Swap a roll for the shoe", "Trim all after"])
+  for target in ["Wait until 8:15", "Edit Shoe"] { choose(tab, target) }
+
+  expect tab.count(css("dialog")) == 0
+  expect tab.is_visible("“Shoe” is partway through its steps, so it can’t be edited or joined.")
+  for target in ["Carry on", "Edit Shoe"] { choose(tab, target) }
+
+  expect time(tab) == "8:17" and steps(tab).size == 3
+}
+
+test "an edit that there's no room for is kept in this tab, and says that it wasn't saved" {
+  is_full = each(true, false)
+  tab = open_with_four_routines()
+  tab.click("Run Shoe")
+  tab.set_storage_full(is_full)
+  for target in ["Edit Shoe", "8:17 Walk to Juno’s room", "Split before"] { tab.click(target) }
+
+  expect tab.is_visible("The edit couldn’t be saved, so a reload may lose it.") == is_full
+  expect refusal(tab, join) == "Only a ticked routine can be joined."
+  tab.click("Close")
+  expect block(tab, "Shoe") == "3 from 8:14" and block(tab, "Give Juno her shoe") == "2 from 8:17"
+  expect not tab.is_checked("Run Shoe") and not tab.is_checked("Run Give Juno her shoe")
+}
+
+test "a double click joins only once" {
+  tab = open_with_four_routines()
+  tab.click("Edit Shoe")
+  tab.double_click(join)
+  expect rows(tab) == ["Shoe", "Ladder", "Parcel"]
+}
