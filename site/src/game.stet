@@ -7,7 +7,7 @@ import ./rules/day { Day, Report }
 import ./rules/deeds { Deed, Step }
 import ./rules/memory { Memory }
 import ./rules/places { Place }
-import ./rules/revisions { Edit }
+import ./rules/revisions { Edit, Revision }
 import ./rules/routines { Routine }
 import ./rules/world { World }
 
@@ -23,9 +23,12 @@ data Today {
   discoveries: List<Discovery> = [],
 }
 
-live saved = storage.slot("butter-side-up", Memory {})
+live saved = storage.slot("butter-side-up", Memory {}, on.outside_change: end_undo_if_changed())
 var is_damage_announced = false
 var today = Today {}
+
+// This tab's latest edit, for as long as it can be undone.
+pub var undoable: Revision? = none
 
 pub live is_new_player = @saved.value.is_blank()
 pub live knowledge = @saved.value.knowledge
@@ -121,8 +124,9 @@ pub fn take_over() {
 pub fn skip_to_end() {
   @today.errand = Errand {}
   pause()
-  noted = @lived.turns.size
+  (noted, reported) = (@lived.turns.size, @today.day.reports.size)
   @today.day.skip_to_end(@plan)
+  end_undo_if_run(reported)
   for index in noted..@lived.turns.size { _ = take_notes(index) }
 }
 
@@ -150,8 +154,28 @@ pub fn restore_routine(routine: Routine) { change_save(it => it.playbook.restore
 // way.
 pub fn edit_routine(seen: Routine, change: Edit) -> Bool {
   running = @today.day.running
-  _ = change_save(it => revisions.revise(edit it.playbook, seen, change, running))
+  revision = change_save(it => revisions.revise(edit it.playbook, seen, change, running))
+  if revision.before != revision.after { @undoable = revision }
   not @saved.has_failed
+}
+
+// This fails or returns as `edit_routine` does.
+pub fn undo_edit(revision: Revision) -> Bool {
+  change_save(it => revision.undo(edit it.playbook))
+  not @saved.has_failed
+}
+
+fn end_undo_if_changed() {
+  if @undoable is some(revision) and not revision.can_undo(@playbook) { @undoable = none }
+}
+
+// A routine that the clock has just run is under way, or has one of the reports after those
+// counted.
+fn end_undo_if_run(reported: Int) {
+  revision = @undoable else return
+  has_begun = @today.day.running is some(routine) and revision.touches(routine.id)
+  has_ended = @today.day.reports[reported..].any(report => revision.touches(report.routine.id))
+  if has_begun or has_ended { @undoable = none }
 }
 
 fn begin(errand: Errand) {
@@ -183,11 +207,12 @@ fn can_resume_errand() -> Bool {
 // nothing left to do.
 fn tick(wish: Step) {
   if @now.is_over() { return }
-  minute = @now.minute
+  (minute, reported) = (@now.minute, @today.day.reports.size)
 
   // A walk that a routine interrupts isn't taken up again afterwards.
   if @cue is not none and minute >= @today.errand.until { @today.errand = Errand {} }
   @today.day.advance(@plan, wish)
+  end_undo_if_run(reported)
   if @now.minute == minute { return pause() }
 
   has_news = take_notes(@lived.turns.size - 1) or not @fresh_stops.is_empty()
@@ -212,6 +237,7 @@ fn change_save<R: Owned, E>(make_change: pure fn(edit Memory) -> R fails E) -> R
   announce_damage()
   answer = @saved.change(make_change)
   if not @saved.is_unreadable { @is_damage_announced = false }
+  end_undo_if_changed()
   answer
 }
 

@@ -22,6 +22,7 @@ dialog.editor > * { flex: none; margin: 0 }
 .steps .stopped { color: var(--jam); font-weight: 700 }
 .steps .why { padding: 0 8px 5px 2rem; color: var(--jam); font-style: italic }
 .edits { display: grid; grid-template-columns: repeat(3, 1fr); gap: 8px }
+.editor .undo-offer { min-height: 2.2rem }
 .refusal { color: var(--jam); font-weight: 600 }
 
 dialog.help { display: grid; gap: 18px }

@@ -72,6 +72,10 @@
 .cell.idle { background: #f3e8d2; color: var(--soft-ink) }
 
 .advice { position: sticky; left: 0; padding: 9px 12px; border-top: 1px solid var(--crust); color: var(--soft-ink) }
+.undo-offer p { display: flex; align-items: center; gap: 10px; overflow-wrap: anywhere }
+.undo-offer button { flex: none }
+.timeline .undo-offer { position: sticky; left: 0 }
+.timeline .undo-offer p { padding: 7px 12px 9px; border-top: 1px solid var(--crust) }
 
 .routine input { flex: none }
 .routine .icon { flex: none; width: 24px; min-width: 0; height: 28px; min-height: 0; padding: 0 }

@@ -13,7 +13,11 @@ pub type Edit =
   | join(next: Routine?)
 
 // The routines that an edit touched, as it found them and as it left them.
-pub type Revision { pub readonly before: List<Routine>, pub readonly after: List<Routine> }
+pub type Revision {
+  change: Edit,
+  pub readonly before: List<Routine>,
+  pub readonly after: List<Routine>,
+}
   claim routines.have_own_ids(@before) and routines.have_own_ids(@after)
 
 // `seen` is the routine as the player saw it, and `running` is one that's partway through its
@@ -60,7 +64,7 @@ pub fn revise(edit book: Playbook, seen: Routine, change: Edit, running: Routine
   }
 
   book.exchange(before, after)
-  Revision { before, after }
+  Revision { change, before, after }
 }
 
 fn check_can_edit(routine: Routine, running: Routine?) {
@@ -71,6 +75,18 @@ spec fn is_exchange(was: Playbook, now: Playbook, left: [Routine], came: [Routin
   every routine: Routine {
     now.routines.has(routine)
       == (came.has(routine) or (was.routines.has(routine) and not left.has(routine)))
+  }
+}
+
+pub fn Revision.describe(self) -> Text {
+  name = @before[0].name
+  match @change {
+    :rename(_) => "Renamed “{name}” to “{@after[0].name}”."
+    :trim_before(_) | :trim_after(_) => "Trimmed “{name}”."
+    :add_wait_before(_) => "Added a wait to “{name}”."
+    :remove_wait(_) => "Removed a wait from “{name}”."
+    :split_before(_) => "Split “{@after[1].name}” from “{name}”."
+    :join(_) => "Joined “{name}” to “{@before[1].name}”."
   }
 }
 

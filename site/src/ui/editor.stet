@@ -8,10 +8,12 @@ import ../rules/revisions { Edit }
 import ../rules/routines { Playbook, Routine }
 import ../rules/suggestion
 import ./once_button { OnceButton }
+import ./undo_offer { UndoOffer }
 
 // Only the id is kept, so the editor always shows the routine as it now is.
 var edited_id: Int? = none
 live edited = if @edited_id is some(id) { game.playbook.find(id) } else { none }
+pub live is_open = @edited is not none
 
 fn open(routine: Routine) {
   if game.is_under_way(routine) {
@@ -92,6 +94,7 @@ view EditDialog(routine: Routine) {
         if @next is some(next) { " The next routine is “{next.name}”." }
       </p>
     }
+    <UndoOffer/>
   </dialog.Dialog>
 }
 

@@ -6,9 +6,11 @@ import ../game
 import ../rules/clock
 import ../rules/clues
 import ../rules/memory { Sighting }
+import ./editor
 import ./once_button { OnceButton }
 import ./routine_lane { RoutineLane }
 import ./track { Span, Track }
+import ./undo_offer { UndoOffer }
 
 pub view Timeline(on.save) {
   <section class="timeline" aria-label="Timeline">
@@ -23,6 +25,7 @@ pub view Timeline(on.save) {
         "When something goes well, save it as a routine. It’ll appear here, and run itself on every Tuesday after."
       </p>
     }
+    if not editor.is_open { <UndoOffer/> }
   </section>
 }
 
