@@ -33,7 +33,24 @@ pub view EditButton(routine: Routine, ...button) {
   </button>
 }
 
+fn close_if_gone(why: Str) {
+  if @edited_id is not none and @edited is none {
+    close()
+    toasts.show(
+      "The routine that you were editing is gone, since {why}.",
+      kind: :warning,
+      duration: 0s,
+    )
+  }
+}
+
 pub view Editor() {
+  task watch_routine {
+    restart on @is_open
+
+    close_if_gone("another tab removed it")
+  }
+
   if @edited is some(routine) { <EditDialog key={routine.id} routine={routine}/> }
 }
 
@@ -94,7 +111,7 @@ view EditDialog(routine: Routine) {
         if @next is some(next) { " The next routine is “{next.name}”." }
       </p>
     }
-    <UndoOffer/>
+    <UndoOffer on.undo={close_if_gone("you undid the split that made it")}/>
   </dialog.Dialog>
 }
 

@@ -1,4 +1,6 @@
+import json
 import test_tabs { BrowserTab, css }
+import ../rules/memory { Memory }
 import ../player { block, choose, open_with_four_routines, rework, rows, slide, time }
 
 with test_tabs
@@ -178,4 +180,80 @@ test "a double click joins only once" {
   tab.click("Edit Shoe")
   tab.double_click(join)
   expect rows(tab) == ["Shoe", "Ladder", "Parcel"]
+}
+
+const gone = "The routine that you were editing is gone, since another tab removed it."
+
+test "a run goes on as it was though another tab trims it, and a forgotten routine stays gone" {
+  set_time_limit(120s)
+  one = open_with_four_routines()
+  for target in ["Wait until 8:15", "Edit Shoe"] { choose(one, target) }
+
+  expect one.count(css("dialog")) == 0
+  other = player.open_game()
+  rework(other, "Shoe", ["8:16 Swap a roll for the shoe", "Trim all after"])
+  one.click("Skip to 8:40")
+  expect one.count(css(".lived [aria-label='8:18 Give Juno her shoe']")) == 1
+  expect one.is_visible("Take a bow") and block(one, "Shoe") == "3 from 8:14"
+
+  one.click("Edit Door")
+  one.type("Name", "Hatch")
+  other.click("Forget Door")
+  test_tabs.wait(1m)
+  expect one.count(css("dialog")) == 0 and one.is_visible(gone)
+  one.reload()
+  expect rows(one) == ["Shoe", "Ladder", "Parcel"]
+}
+
+test "two tabs that edit one routine each see it as it now is" {
+  set_time_limit(120s)
+  one = open_with_four_routines()
+  other = player.open_game()
+  for target in ["Edit Shoe", "8:18 Give Juno her shoe"] { one.click(target) }
+
+  player.rename(other, "Shoe", "Boot")
+  for target in [
+    "Start Boot later",
+    "Edit Boot",
+    "8:16 Walk to the first landing",
+    "Trim all after",
+  ] {
+    other.click(target)
+  }
+
+  expect one.value("Name") == "Boot" and chosen(one) == ["8:16 Walk to the first landing"]
+  one.click("Add a wait before")
+  expect steps(other)
+    == ["8:15 Rescue the rolls", "8:16 Wait in the bakery", "8:17 Walk to the first landing"]
+  expect one.is_visible("Undo") and not other.is_visible("Undo")
+}
+
+// A tab that's frozen misses another's write.
+test "a tab that has missed a change never writes the old routine back" {
+  set_time_limit(120s)
+  is_forgotten = each(true, false)
+  tab = open_with_four_routines()
+  for target in ["Edit Shoe", "8:18 Give Juno her shoe", "Add a wait before"] { tab.click(target) }
+
+  var theirs = json.decode<Memory>(tab.stored(:local, "butter-side-up") else "")
+  if is_forgotten { theirs.playbook.forget(1) } else { theirs.playbook.move(1, 12) }
+  tab.store(:local, "butter-side-up", json.encode(theirs), is_heard: false)
+
+  tab.click(each("Split before", "Rename", "Undo"))
+  expect tab.stored(:local, "butter-side-up") == json.encode(theirs) and not tab.is_visible("Undo")
+  if is_forgotten {
+    expect tab.count(css("dialog")) == 0 and tab.is_visible(gone)
+  } else {
+    expect steps(tab)[0] == "8:12 Rescue the rolls"
+    expect tab.is_visible("Another tab has just changed your routines. Have another look first.")
+  }
+}
+
+test "undoing a split closes the editor of its second part, and doesn't blame another tab" {
+  tab = open_with_four_routines()
+  rework(tab, "Shoe", ["8:17 Walk to Juno’s room", "Split before"])
+  for target in ["Edit Give Juno her shoe", "Undo"] { tab.click(target) }
+
+  expect tab.count(css("dialog")) == 0 and tab.count(css(".toast")) == 1
+  expect tab.has_text(css(".toast"), "since you undid the split that made it.")
 }

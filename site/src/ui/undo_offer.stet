@@ -3,18 +3,20 @@ import widgets/toasts
 import ../game
 import ../rules/revisions { Revision }
 
-fn undo(revision: Revision) {
-  is_stored = game.undo_edit(revision) catch refusal {
-    return toasts.show(refusal.explain(), kind: :warning)
-  }
-
-  if not is_stored {
-    toasts.show("The undo couldn’t be saved, so a reload may lose it.", kind: :error)
-  }
-}
-
 // The box stays when the offer ends, to keep the focus and to announce the next.
-pub view UndoOffer() {
+pub view UndoOffer(on.undo) {
+  fn undo(revision: Revision) {
+    is_stored = game.undo_edit(revision) catch refusal {
+      return toasts.show(refusal.explain(), kind: :warning)
+    }
+
+    if not is_stored {
+      toasts.show("The undo couldn’t be saved, so a reload may lose it.", kind: :error)
+    }
+
+    on.undo()
+  }
+
   <div class="undo-offer" role="status" tabindex="-1">
     if game.undoable is some(revision) {
       <p>
