@@ -38,6 +38,7 @@ pub live lived = @today.day.morning
 pub live now = @lived.now()
 pub live cue = @today.day.cue(@plan)
 pub live fresh_stops = @today.day.fresh_stops()
+pub live first_stop = @today.day.first_stop()
 pub live is_running = @today.is_running
 pub live tuesday_number = @knowledge.tuesday_number(@now)
 pub live can_walk = Place.all.any(place => place != @now.you and can_choose(place))
@@ -61,7 +62,7 @@ pub fn waits_for_next_tuesday(routine: Routine) -> Bool {
   @today.day.waits_for_next_tuesday(routine)
 }
 
-pub fn explain(report: Report) -> Text { @today.day.explain(report) }
+pub fn explain(report: Report) -> Text { @today.day.explain(report, @playbook) }
 
 // The routine that you'd be late for, if you spent this minute walking to `goal`.
 pub fn missed_by_going(goal: Place) -> Routine? {

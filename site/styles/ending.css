@@ -28,6 +28,9 @@
   h2, p { animation: fade-in 0.3s 1.6s backwards }
 }
 
+.first-stop { display: flex; align-items: center; gap: 8px; color: var(--jam); overflow-wrap: anywhere }
+.first-stop button { flex: none }
+
 .fall { width: 100%; border-radius: 9px }
 .glory { animation: fade-in 0.5s, turn 40s linear infinite }
 

@@ -62,4 +62,5 @@ p.deed {
 .autopilot .row { margin-top: 4px }
 .stop { padding: 10px 14px; background: var(--jam); color: #fff }
 .stop .why { margin-top: 4px; font: italic 1.15rem/1.3 var(--font-heading) }
+.stop button { margin-top: 8px; outline-color: #fff }
 .autopilot, .stop, .last-free-minute { overflow-wrap: anywhere }

@@ -4,7 +4,7 @@ import ./deeds { Step }
 import ./morning { Morning }
 import ./needs { Need }
 import ./places { Place }
-import ./routines { Routine }
+import ./routines { Playbook, Routine }
 
 pub type Outcome = finished | unmet(Need) | busy_with(other: Routine) | taken_over
 
@@ -131,13 +131,26 @@ pub fn Day.fresh_stops(self) -> List<Report> {
   })
 }
 
-pub fn Day.explain(self, report: Report) -> Text {
+pub fn Day.first_stop(self) -> Report? {
+  claim if result is some(first) {
+    @reports.has(first) and first.outcome is :unmet(_) | :busy_with(_)
+  }
+
+  claim every report in @reports {
+    report.outcome is :finished | :taken_over
+      or (result is some(first) and first.minute() <= report.minute())
+  }
+
+  @reports.filter(report => report.is_stop()).min_by(report => report.minute())
+}
+
+pub fn Day.explain(self, report: Report, book: Playbook) -> Text {
   match report.outcome {
     :finished => "It ran to the end."
     :unmet(need) => need.explain(@morning.at(report.minute()))
     // Another tab can move a routine that's running in this one.
     :busy_with(other) if other.id == report.routine.id => "It was already running."
-    :busy_with(other) => "You were busy with “{other.name}”."
+    :busy_with(other) => "You were busy with “{book.name_of(other)}”."
     :taken_over => "You took over."
   }
 }

@@ -17,7 +17,9 @@ fn hands_off(book: Playbook) -> Day {
 fn stops(today: Day) -> List<Text> {
   today.reports
     .filter(report => report.is_stop())
-    .map(report => "{report.routine.name} at {report.minute()}: {today.explain(report)}")
+    .map(
+      report => "{report.routine.name} at {report.minute()}: {today.explain(report, Playbook())}"
+    )
 }
 
 fn book_of(stretches: [(Str, Int, Int)]) -> Playbook {

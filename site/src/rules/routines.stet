@@ -57,6 +57,11 @@ pub fn Playbook.find(self, id: Int) -> Routine? {
   @routines.first_where(routine => routine.id == id)
 }
 
+// A morning keeps its own copy of a routine that has run, which may have been renamed since.
+pub fn Playbook.name_of(self, routine: Routine) -> Text {
+  @find(routine.id)?.name else routine.name
+}
+
 pub fn Playbook.unused_id(self) -> Int { @next_id }
 
 // Saves a stretch of the morning, and places it at the minutes when it worked.

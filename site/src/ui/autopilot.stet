@@ -3,18 +3,21 @@ import icons { Icon }
 import ../game
 import ../rules/clock
 import ../rules/day { Cue, Report }
+import ./editor { EditButton }
 import ./once_button { OnceButton }
 
 pub view Autopilot(cue: Cue) {
+  live name = game.playbook.name_of(cue.routine())
+
   <div class="autopilot">
     match cue {
       :set_off(routine) => {
-        <b>"On the way to “{routine.name}”"</b>
+        <b>"On the way to “{@name}”"</b>
         <p>"It starts at {clock.time(routine.start)}."</p>
       }
       :perform(routine) => {
         done = game.now.minute - routine.start
-        <b>"“{routine.name}” is running"</b>
+        <b>"“{@name}” is running"</b>
         <p>"Step {done + 1} of {routine.steps.size}: {routine.steps[done].describe()}"</p>
       }
     }
@@ -29,10 +32,17 @@ pub view Autopilot(cue: Cue) {
   </div>
 }
 
+pub fn stop_headline(report: Report) -> Text {
+  "“{game.playbook.name_of(report.routine)}” stopped at {clock.time(report.minute())}"
+}
+
 pub view StopNotice(report: Report) {
   <div class="stop" role="alert">
-    <b>"“{report.routine.name}” stopped at {clock.time(report.minute())}"</b>
+    <b>{stop_headline(report)}</b>
     <p>"Step {report.done + 1}: {report.routine.steps[report.done].describe()}"</p>
     <p class="why">{game.explain(report)}</p>
+    if game.playbook.find(report.routine.id) is some(routine) {
+      <EditButton class="small" routine={routine}/>
+    }
   </div>
 }

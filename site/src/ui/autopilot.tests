@@ -24,8 +24,12 @@ test "a routine stops at the first step that can't be taken, says why, and stops
   tab = open_with_routines([("Shoe", 15, 18)])
   choose(tab, "Let it run")
   expect time(tab) == "8:16"
-  expect tab.texts(css(".stop > *"))
-    == ["“Shoe” stopped at 8:16", "Step 2: Swap a roll for the shoe", "You have no sausage roll."]
+  expect tab.texts(css(".stop > *")) == [
+    "“Shoe” stopped at 8:16",
+    "Step 2: Swap a roll for the shoe",
+    "You have no sausage roll.",
+    "Edit",
+  ]
   expect tab.count(css(".cell.done")) == 1
   expect tab.attribute(css(".cell.failed"), "aria-label") == "8:16 Swap a roll for the shoe"
 
@@ -180,4 +184,21 @@ test "the diary doesn't ask for a click on a room while a routine has the minute
   expect tab.texts(css(".diary p")) == [
     "You wake. It’s Tuesday again. Click a room to walk there. The clock only moves when you do.",
   ]
+}
+
+test "a stop's notice uses each routine's latest name, and offers Edit while there's one to edit" {
+  set_time_limit(120s)
+  tab = open_with_routines([("Boiler", 12, 12), ("Chores", 12, 14)])
+  choose(tab, "Let it run")
+  player.rename(tab, "Boiler", "Kick")
+  tab.click("Edit")
+  expect tab.texts(css(".stopped")) == ["8:12 Kick the boiler"]
+  tab.type("Name", "Jobs")
+  for target in ["Rename", "Close"] { tab.click(target) }
+
+  expect tab.texts(css(".stop b")) == ["“Jobs” stopped at 8:12"]
+  expect tab.texts(css(".why, .remark"))
+    == ["You were busy with “Kick”.", "You were busy with “Kick”."]
+  tab.click("Forget Jobs")
+  expect tab.count(css(".stop")) == 1 and tab.count(css(".stop button")) == 0
 }

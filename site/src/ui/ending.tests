@@ -106,3 +106,50 @@ test "whichever control gets you to 8:40, its key does nothing more, and Tab lea
   tab.press("tab")
   expect tab.is_focused(way_on)
 }
+
+test "a losing ending names the routine that stopped, which can be mended from there" {
+  set_time_limit(120s)
+  tab = player.open_with_four_routines()
+  player.rework(tab, "Ladder", ["8:30 Wait in Juno’s room", "Remove this wait", "Remove this wait"])
+  tab.click("Skip to 8:40")
+  expect tab.is_visible("Butter side down.")
+  expect tab.texts(css(".first-stop p"))
+    == ["“Ladder” stopped at 8:32: Gus has the ladder, in Mr Pell’s kitchen."]
+
+  tab.click("Edit")
+  expect tab.texts(css(".stopped")) == ["8:32 Put the clock back"]
+  for target in ["8:30 Walk to Mr Pell’s kitchen", "Add a wait before", "Add a wait before"] {
+    tab.click(target)
+  }
+
+  expect tab.texts(css(".steps label"))[2..4]
+    == ["8:30 Wait in Juno’s room", "8:31 Wait in Juno’s room"]
+  expect tab.count(css(".stopped")) == 0
+  tab.click("Close")
+  expect player.block(tab, "Ladder") == "7 from 8:28"
+  expect tab.texts(css(".remark")) == ["Waits for next Tuesday."]
+  for target in ["Wake up again", "Skip to 8:40"] { tab.click(target) }
+
+  expect tab.is_visible("Butter side up!")
+}
+
+test "the ending names the first stop, which isn't a take-over, and offers Edit while it can" {
+  set_time_limit(120s)
+  tab = player.open_with_routines([("Clock", 23, 23), ("Swap", 16, 16), ("Boiler", 12, 12)])
+  for target in ["Take over", "Skip to 8:40"] { tab.click(target) }
+
+  player.rename(tab, "Swap", "Dog")
+  expect tab.texts(css(".first-stop > *"))
+    == ["“Dog” stopped at 8:16: You have no sausage roll.", "Edit"]
+  for target in ["Undo", "Forget Swap", "Edit Boiler"] { tab.click(target) }
+
+  expect tab.count(css(".stopped")) == 0
+  expect tab.texts(css(".first-stop > *")) == ["“Swap” stopped at 8:16: You have no sausage roll."]
+}
+
+test "an ending names no stop if there was none, or if the morning was won all the same" {
+  stretches: List<(Str, Int, Int)> = each([("Boiler", 12, 12)], [("All", 12, 33), ("Swap", 16, 16)])
+  tab = player.open_with_routines(stretches)
+  tab.click("Skip to 8:40")
+  expect tab.count(css(".first-stop")) == 0
+}
