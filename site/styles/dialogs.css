@@ -11,17 +11,18 @@ dialog h2 { font-size: 1.6rem }
 /* The steps scroll, so that the edits stay in view and in one place under them. */
 dialog.editor { display: flex; flex-direction: column; gap: 12px; max-height: calc(100dvh - 24px); overflow-wrap: anywhere }
 dialog.editor > * { flex: none; margin: 0 }
-.editor header { display: flex; align-items: start; justify-content: space-between; gap: 8px }
+.editor header { display: flex; flex-wrap: nowrap; align-items: start; justify-content: space-between; gap: 8px }
 .editor button { flex: none }
-.editor form { display: flex; flex-direction: row; align-items: end; gap: 8px; max-width: none }
+.editor form { display: flex; flex-direction: row; gap: 8px; max-width: none }
 .editor form label { flex: 1; min-width: 0 }
-.editor .steps { flex: 0 1 auto; height: 19rem; min-height: 5.5rem; padding: 4px; overflow-y: auto; border-radius: var(--radius); background: #fbf1dc }
+.editor form button { align-self: end }
+.editor .steps { flex: 0 1 auto; height: 19rem; min-height: 5.5rem; padding: 4px; scroll-padding: 4px; overflow-y: auto; border-radius: var(--radius); background: #fbf1dc }
 .steps label { display: flex; align-items: center; gap: 8px; width: auto; padding: 5px 8px; border-radius: 6px; font-weight: 400 }
 .steps label > :is(input, svg) { flex: none }
 .steps label:has(:checked) { box-shadow: inset 0 0 0 1.5px var(--ink); background: var(--pale-butter) }
 .steps .stopped { color: var(--jam); font-weight: 700 }
 .steps .why { padding: 0 8px 5px 2rem; color: var(--jam); font-style: italic }
-.edits { display: grid; grid-template-columns: repeat(3, 1fr); gap: 8px }
+.edits { display: grid; grid: 1fr 1fr / auto-flow 1fr; gap: 8px }
 .editor .undo-offer { min-height: 2.2rem }
 .refusal { color: var(--jam); font-weight: 600 }
 

@@ -28,8 +28,15 @@
   h2, p { animation: fade-in 0.3s 1.6s backwards }
 }
 
-.first-stop { display: flex; align-items: center; gap: 8px; color: var(--jam); overflow-wrap: anywhere }
-.first-stop button { flex: none }
+.first-stop { display: grid; justify-items: start; gap: 6px; color: var(--jam); overflow-wrap: anywhere }
+
+/* A stop can make the ending taller than the picture, and then the stage grows to fit it. */
+.stage:has(.first-stop) {
+  display: grid;
+
+  > * { grid-area: 1 / 1 }
+  .ending { position: relative }
+}
 
 .fall { width: 100%; border-radius: 9px }
 .glory { animation: fade-in 0.5s, turn 40s linear infinite }

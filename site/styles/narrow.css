@@ -18,16 +18,27 @@
   .stage .room span { padding: 0 3px }
 
   .ending { padding: 8px }
-  .ending section { grid-template-columns: 1fr 1fr; gap: 10px; padding: 8px }
+  .ending section { grid-template-columns: 1fr 1fr; gap: 10px; padding: 8px; scroll-margin-top: 6rem }
   .ending section > div { gap: 6px }
   .ending h2 { font-size: 1.15rem }
   .ending p { font-size: 0.85rem }
 
-  .timeline { --label-width: 150px }
+  .timeline { --label-width: 176px }
   .lane > :first-child { flex-wrap: wrap; padding: 3px 6px }
-  .routine .name { flex-basis: 100px }
-  .routine .icon { width: 40px }
+  .routine .name { flex-basis: 80px }
+  .routine :is(.icon, .edit) { width: 40px }
+
+  dialog.editor { gap: 8px; padding: 12px }
+  .editor h2 { font-size: 1.2rem }
+  .edits { grid: auto-flow / 1fr 1fr }
+  .editor :is(.guide, .refusal, .undo-offer) { min-height: 2lh }
 
   .premise { grid-template-columns: 1fr; gap: 12px }
   .toasts { --toasts-inset: 64px auto auto 16px }
+}
+
+/* A phone on its side. */
+@media (height < 500px) {
+  dialog.editor { gap: 6px; padding: 10px }
+  .editor .steps { min-height: 4.2rem }
 }

@@ -142,23 +142,31 @@ view Steps(routine: Routine, chosen: Int, on.pick: Int) {
   var first_chosen = chosen
   live stop = game.stop_of(routine)
 
+  task show_chosen {
+    restart on chosen
+
+    Window.scroll_into_view("step-{chosen}")
+  }
+
   <div class="steps" role="radiogroup" aria-label="Steps">
     for i, step in routine.steps key i {
       is_stopped = @stop?.done == i
-      <label class.stopped={is_stopped}>
-        <input
-          type="radio"
-          name="step"
-          aria-describedby={if is_stopped { "why-stopped" } else { none }}
-          autofocus={i == @first_chosen}
-          checked={i == chosen}
-          on.change={on.pick(i)}
-        />
-        <DeedIcon deed={step.deed}/>{symbols.caption(step, routine.start + i)}
-      </label>
-      if is_stopped and @stop is some(report) {
-        <p class="why" id="why-stopped">"It stopped here. {game.explain(report)}"</p>
-      }
+      <div id="step-{i}">
+        <label class.stopped={is_stopped}>
+          <input
+            type="radio"
+            name="step"
+            aria-describedby={if is_stopped { "why-stopped" } else { none }}
+            autofocus={i == @first_chosen}
+            checked={i == chosen}
+            on.change={on.pick(i)}
+          />
+          <DeedIcon deed={step.deed}/>{symbols.caption(step, routine.start + i)}
+        </label>
+        if is_stopped and @stop is some(report) {
+          <p class="why" id="why-stopped">"It stopped here. {game.explain(report)}"</p>
+        }
+      </div>
     }
   </div>
 }

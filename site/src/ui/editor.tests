@@ -257,3 +257,79 @@ test "undoing a split closes the editor of its second part, and doesn't blame an
   expect tab.count(css("dialog")) == 0 and tab.count(css(".toast")) == 1
   expect tab.has_text(css(".toast"), "since you undid the split that made it.")
 }
+
+fn is_inside(tab: BrowserTab, inner: Str, outer: Str) -> Bool {
+  (a, b) = (tab.bounding_box(css(inner)), tab.bounding_box(css(outer)))
+  b.x <= a.x and a.x + a.width <= b.x + b.width and b.y <= a.y and a.y + a.height <= b.y + b.height
+}
+
+test "a phone shows each routine's start, and can reach every step and every edit" {
+  set_time_limit(180s)
+  tab = open_with_four_routines()
+  tab.resize(360, 740)
+  expect tab.texts(css(".routine time")) == ["8:14", "8:24", "8:28", "8:37"]
+  for row in 1..=4 {
+    expect is_inside(tab, ".routine:nth-last-child({row}) time", ".timeline")
+  }
+
+  for target in ["Edit Shoe", join, join, join] { tab.click(target) }
+
+  box = tab.bounding_box(css(".editor"))
+  expect 0.0 <= box.x
+    and box.x + box.width <= 360.0
+    and 0.0 <= box.y
+    and box.y + box.height <= 740.0
+  for part in ["header", "form", ".steps", ".edits", ".undo-offer"] {
+    expect is_inside(tab, ".editor {part}", ".editor")
+  }
+
+  expect steps(tab).size == 24 and not tab.overflows_horizontally(css("html"))
+  for step in steps(tab) {
+    tab.click(step)
+    expect chosen(tab) == [step] and is_inside(tab, ".steps :checked", ".steps")
+  }
+}
+
+test "a phone shows all of an ending that names a stop, and the editor opens at that step" {
+  set_time_limit(120s)
+  tab = player.open_with_routines([("A routine with a name as long as can be", 14, 33)])
+  tab.resize(360, 740)
+  tab.click("Skip to 8:40")
+  expect is_inside(tab, ".ending section", ".stage") and not tab.overflows_horizontally(css("html"))
+  tab.click("Edit")
+  expect is_inside(tab, ".steps .why", ".steps")
+}
+
+fn tab_to(tab: BrowserTab, target: Str, key: Str = "tab") {
+  for _ in 0..100 {
+    if not tab.is_focused(target) { tab.press(key) }
+  }
+
+  expect tab.is_focused(target)
+}
+
+test "by keyboard alone, a routine is renamed to three spaces, and split, and that's undone" {
+  set_time_limit(180s)
+  tab = open_with_four_routines()
+  tab.resize(360, 740)
+  tab_to(tab, "Edit Ladder")
+  tab.press("enter")
+  tab_to(tab, "Name", key: "shift+tab")
+  for key in ["w", "backspace", "space", "space", "space"] { tab.press(key) }
+
+  expect tab.value("Name") == "   "
+  tab.press("enter")
+  expect rows(tab)[2] == "Put the clock back" and tab.value("Name") == "Put the clock back"
+
+  for key in ["tab", "tab", "down", "down"] { tab.press(key) }
+
+  for (target, size) in [("Split before", 2), ("Undo", 7)] {
+    tab_to(tab, target)
+    tab.press("enter")
+    expect steps(tab).size == size
+  }
+
+  for key in ["w", "escape"] { tab.press(key) }
+
+  expect tab.is_focused("Edit Put the clock back") and time(tab) == "8:10"
+}

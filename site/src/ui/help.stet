@@ -51,6 +51,13 @@ view Method() {
         "Save what works as a routine, and it runs itself. Slide routines along the timeline until they all fit."
       </p>
     </li>
+    <li>
+      <Icon name={icons.pencil}/>
+      <p>
+        <b>"Rework. "</b>
+        "Press a routine’s Edit to rename, trim or split it, add or remove a wait, or join it to the next."
+      </p>
+    </li>
   </ul>
 }
 

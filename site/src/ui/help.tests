@@ -97,3 +97,9 @@ test "starting afresh in a busy game leaves just what a new player has" {
 
   expect tab.screen() == newcomer.screen()
 }
+
+test "the help mentions editing" {
+  tab = open_game()
+  tab.click("Help")
+  expect tab.has_text(css("dialog"), "Press a routine’s Edit to rename, trim or split it")
+}

@@ -59,6 +59,7 @@ view RoutineTools(routine: Routine) {
       on.change={game.place_routine(routine.id, checked)}
     />
     <span class="name" data-tip={routine.name}>{routine.name}</span>
+    <time>{clock.time(routine.start)}</time>
     <Tool
       label="Start {routine.name} earlier"
       symbol={icons.chevron_left}
