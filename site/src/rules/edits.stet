@@ -180,6 +180,12 @@ pub fn joined(first: Routine, next: Routine) -> Routine {
   if first.end() + walk > next.start { fail Refusal.too_far(next.name, walk) }
 
   for minute in first.end()..next.start {
+    invariant steps.size == minute - first.start and place == steps[steps.size - 1].place
+    invariant next.minutes_from(place) == min(walk, next.start - minute)
+    invariant every i in first.steps.size..steps.size {
+      steps[i] == step_before(next, steps[i - 1].place, first.start + i)
+    }
+
     if minute < next.start - walk {
       steps.push(Step { deed: :wait, place })
     } else {
