@@ -107,8 +107,8 @@ for themselves.
 
 ### A routine stops and explains itself at the first step that no longer works
 
-A second tab can move a routine that's running in the first. That run goes on as it was, and if the
-new start falls within it, the explanation is "It was already running."
+A second tab can move or edit a routine that's running in the first. That run goes on as it was, and
+if the new start falls within it, the explanation is "It was already running."
 
 **Proved, about the timeline:**
 - A saved routine holds exactly the stretch that was chosen, at the minutes when it was done.
@@ -144,10 +144,36 @@ pauses, which rooms are disabled, the explanations' words and when they show, th
 remarks, how long *Undo* is offered, and play in two tabs. Each kind of refusal is read in a test
 that gets there by a player's steps.
 
+### An edit changes just what it says, and never the past
+
+**Proved, about each edit:**
+- Renaming changes only the name. A trim or a split leaves each step that stays at its old minute,
+  and a split loses none. Adding or removing a wait keeps the start, and the other steps in order.
+- A join keeps both routines' steps at their minutes. Each minute between them is a wait, or from the
+  last minute at which you could set off, a walk, and these bring you to where the later one begins.
+- A trim, a wait or a split can be made just where "Editing a routine" says, and a join just when
+  there's time for the walk. The next routine is the first ticked one after it in running order.
+
+**Proved, about the timeline and the morning:**
+- An edit replaces only the routine that it was aimed at, and the next if it's a join. Those were
+  still in the save as they were seen, and neither was under way. A refusal changes nothing.
+- *Undo* works just when the routines that the edit touched are as it left them. It puts back what
+  they were, and changes no other.
+- Whatever has been done to a routine, each step that counts as done was taken today, at its minute.
+- The first stop is never a take-over, and no routine stopped at an earlier minute.
+
+**Checked whenever a routine is made:** that it has a step, and lies within 8:10 to 8:40.
+
+**Only tested:** that after any split or join, a morning with no stops is the same when it's left to
+itself from 8:10. The tests try every split and join of generated timelines, and a join between each
+pair of rooms. Also only tested: that each button makes its own edit and is told which routine is
+under way, that editing leaves today's steps alone, names, the words for refusals, when the offer to
+*Undo* ends, two tabs, the keyboard and the phone.
+
 ### Nothing is called saved when it isn't, and no save is set aside without a word
 
-If the browser won't store a routine, the page says that it couldn't be saved. It still runs in that
-tab, and is stored with the next save that works.
+If the browser won't store a routine, an edit or an edit's *Undo,* the page says that it couldn't be
+saved. That tab still has it, and it's stored with the next save that works.
 
 A save that can't be read isn't repaired. A new game begins, and a notice says so until it's
 dismissed. If the save is damaged while the page is open, that tab's game takes its place, and the
@@ -186,3 +212,6 @@ leaves these parts:
   and the timeline has nothing to sort or filter.
 - extra/zoomable and extra/panes, since the whole building has to stay in view, and its shape sets
   the layout.
+- extra/undo, since it takes a whole document back, and *Undo* has to leave other routines alone.
+- A toast for an edit's *Undo,* since that offer has no time limit, and would cover the editor or the
+  rooms for as long as it lasted.
