@@ -29,6 +29,8 @@ been tried only in Chromium.
   leave it out, or press *Take over* to call it off for one morning. You can't take a walk that
   would make you late for it. If it's saved, moved or ticked once its start has passed, its row says
   that it waits for next Tuesday, unless there's a warning to show.
+- **Seize the moment.** *Do it now,* in a routine's row, moves it to the earliest minute at which you
+  could begin it, ticks it, and sets off.
 - **Rework.** *Edit,* in a routine's row, pauses the clock and lists its steps, marking the one at
   which it stopped today. The red notice of a stop offers it too, and so does a losing ending, which
   names the first routine that stopped. Taking over isn't a stop.
@@ -37,6 +39,24 @@ been tried only in Chromium.
 A deed's time, in the notebook as in the diary, is what the clock showed when you began it. The
 notebook and the routines are kept in the browser. Starting afresh, from the help, forgets them, and
 ends every offer to *Undo* in that tab.
+
+### Doing a routine now
+
+The new start allows for the walk from where you are, and for nothing else, so a step that's going to
+fail does so when you get there. The start and the tick are saved. The press replaces any unfinished
+walk, **?** or wait, and the clock then runs as it does after *Carry on.*
+
+It works on a routine that has already run today, or that you've taken over from. If the routine has
+just stopped at its first step, and would start here and now again, it stops there still, and no time
+passes.
+
+It's refused while any routine is partway through its steps, if the routine would run past 8:40, or
+if another tab has removed it. A refusal says why, and changes nothing, so a running clock runs on.
+At 8:40 the button is disabled.
+
+It calls no other routine off. One that's ticked and due sooner, or at the same minute and in a higher
+row, still comes first, and the page says so. Then you don't set off at once, and the clash plays out
+as if you'd dragged the routine there. To avoid that, untick the other first.
 
 ### Editing a routine
 
