@@ -35,10 +35,10 @@ pub type Day {
       not is_same_run(@reports[earlier].routine, @reports[later].routine)
     }
   }
-  // Nothing rewrites a minute that has been lived, or a report that has been made.
-  claim every method {
-    @morning.turns.starts_with(old @morning.turns) and @reports.starts_with(old @reports)
-  }
+  // Nothing rewrites a minute that has been lived.
+  claim every method { @morning.turns.starts_with(old @morning.turns) }
+  // Nor a report that has been made, unless you change your mind about taking over.
+  claim every method except [call_back] { @reports.starts_with(old @reports) }
 
 // The routine's first `count` steps were taken, each at its own minute.
 spec fn was_followed(lived: Morning, routine: Routine, count: Int) -> Bool {
@@ -427,4 +427,14 @@ pub fn Day.take_over(edit self, plan: [Routine]) {
   routine = (@cue(plan) else return).routine()
   done = max(0, @morning.now().minute - routine.start)
   @close(Report { routine, done, outcome: :taken_over })
+}
+
+// Takes back a take-over that came before the routine's first step, so that it can run at that same
+// start after all.
+pub fn Day.call_back(edit self, routine: Routine) {
+  @reports.retain(report => {
+    not (is_same_run(report.routine, routine)
+      and report.outcome == :taken_over
+      and report.done == 0)
+  })
 }

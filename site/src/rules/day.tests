@@ -151,3 +151,27 @@ test "new steps give a routine that was called off another go, and a new name do
   shorter = Routine { ..shoe, steps: shoe.steps[..3] }
   expect today.cue([shorter]) == :perform(shorter)
 }
+
+test "a routine that was called off before its first step can be called back, and only that one" {
+  book = book_of([("Boiler", 12, 12), ("Chores", 12, 14)])
+  var today = Day()
+  run_until(edit today, book, each(10, 11, 12))
+  today.take_over(book.plan())
+  today.take_over(book.plan())
+  today.call_back(book.routines[1])
+  run_until(edit today, book, clock.landing)
+  expect today.reports.map(report => (report.routine.id, report.outcome))
+    == [(1, :taken_over), (2, :finished)]
+}
+
+test "calling back leaves a stop, a whole run, and a take-over that came after a step" {
+  book = book_of([("Chores", 12, 14), ("Swap", 16, 16), ("Tea", 28, 28)])
+  var today = Day()
+  run_until(edit today, book, 13)
+  today.take_over(book.plan())
+  run_until(edit today, book, clock.landing)
+  before = today.reports
+  for routine in book.routines { today.call_back(routine) }
+
+  expect today.reports == before and before.map(report => report.done) == [1, 0, 1]
+}
