@@ -19,7 +19,7 @@ import ./ui/timeline { Timeline }
 // What outlasts a Tuesday changes only when you learn, edit a routine, or agree to start afresh.
 claim never uses Storage.set except [
   game.take_notes, game.save_routine, game.move_routine, game.place_routine, game.forget_routine,
-  game.restore_routine, game.edit_routine, game.undo_edit, game.forget_everything,
+  game.restore_routine, game.edit_routine, game.undo_edit, game.do_now, game.forget_everything,
 ]
 
 claim before game.forget_everything() { dialog.confirm returned true }

@@ -8,6 +8,7 @@ import ./rules/deeds { Deed, Step }
 import ./rules/memory { Memory }
 import ./rules/places { Place }
 import ./rules/revisions { Edit, Revision }
+import ./rules/right_away
 import ./rules/routines { Routine }
 import ./rules/world { World }
 
@@ -145,6 +146,20 @@ pub fn move_routine(id: Int, start: Int) {
 
 pub fn place_routine(id: Int, is_placed: Bool) {
   change_save(it => it.playbook.set_placed(id, is_placed))
+}
+
+// Fails with a refusal, or returns whether the browser has stored the new start and tick. The
+// routine runs either way.
+pub fn do_now(id: Int) -> Bool {
+  so_far = @today.day
+  routine = change_save(it => right_away.schedule(edit it.playbook, id, so_far))
+  is_stored = not @saved.has_failed
+  @today.day.call_back(routine)
+  @today.errand = Errand {}
+
+  // If it has just stopped at this very step, nothing has changed that could let it go on.
+  if stop_of(routine) is none { carry_on() } else { pause() }
+  is_stored
 }
 
 pub fn forget_routine(id: Int) { change_save(it => it.playbook.forget(id)) }

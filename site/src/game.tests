@@ -73,6 +73,7 @@ test "whatever sets a save aside in the middle of a game says so, each time" {
     ["Make tea", "Save a routine", "Save"],
     ["Start Chore 28 later"],
     ["Run Chore 28"],
+    ["Do it now: Chore 28"],
     ["Undo"],
     ["Help", "Start afresh…", "Forget it all"],
   )

@@ -7,7 +7,7 @@
 }
 
 .lanes { min-width: 960px }
-.lane { display: grid; grid-template-columns: var(--label-width, 330px) 1fr; min-height: 34px }
+.lane { display: grid; grid-template-columns: var(--label-width, 410px) 1fr; min-height: 34px }
 .lane + .lane { border-top: 1px solid var(--crust) }
 
 .lane > :first-child {
@@ -80,6 +80,7 @@
 .routine input { flex: none }
 .routine .icon { flex: none; width: 24px; min-width: 0; height: 28px; min-height: 0; padding: 0 }
 .routine .edit { flex: none; height: 28px; min-height: 0; padding: 0 5px }
+.routine .do-now { flex: none; height: 24px; min-height: 0; margin: 0 4px 2px; padding: 0 7px; font-size: 0.8rem }
 .unplaced :is(.name, .block), .edit.locked { opacity: 0.4 }
 .routine .name { flex: 1; margin-left: 7px; overflow: hidden; text-overflow: ellipsis; white-space: nowrap }
 .routine time { flex: none; margin: 0 4px; color: var(--soft-ink); font-size: 0.85rem; font-weight: 400 }

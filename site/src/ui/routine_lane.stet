@@ -6,6 +6,7 @@ import ../rules/clock
 import ../rules/routines { Routine }
 import ./block { Block, Drag }
 import ./editor { EditButton }
+import ./once_button { OnceButton }
 import ./track { Span, Track }
 
 action forget(routine: Routine) {
@@ -19,6 +20,16 @@ action forget(routine: Routine) {
 
 // Each toast goes with the action that's waiting on it.
 pub fn end_undo_offers() { forget.stop() }
+
+fn do_now(routine: Routine) {
+  is_stored = game.do_now(routine.id) catch refusal {
+    return toasts.show(refusal.explain(), kind: :warning)
+  }
+
+  if not is_stored {
+    toasts.show("The change couldn’t be saved, so a reload may lose it.", kind: :error)
+  }
+}
 
 pub view RoutineLane(routine: Routine) {
   var drag: Drag? = none
@@ -60,6 +71,14 @@ view RoutineTools(routine: Routine) {
     />
     <span class="name" data-tip={routine.name}>{routine.name}</span>
     <time>{clock.time(routine.start)}</time>
+    <OnceButton
+      class="do-now"
+      aria-label="Do it now: {routine.name}"
+      disabled={game.now.is_over()}
+      on.press={do_now(routine)}
+    >
+      "Do it now"
+    </OnceButton>
     <Tool
       label="Start {routine.name} earlier"
       symbol={icons.chevron_left}

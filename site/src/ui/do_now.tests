@@ -1,0 +1,231 @@
+// The "Do it now" button in a routine's row.
+import test_tabs { BrowserTab, css }
+import ../player { block, choose, open_game, open_with_four_routines, rework, slide, time }
+
+with test_tabs
+
+const all_four: List<Text> = ["Shoe", "Door", "Ladder", "Parcel"]
+const not_saved = "The change couldn’t be saved, so a reload may lose it."
+
+fn do_now(tab: BrowserTab, name: Str) { choose(tab, "Do it now: {name}") }
+
+fn starts(tab: BrowserTab) -> List<Text> { tab.texts(css(".routine time")) }
+
+fn ticked(tab: BrowserTab) -> List<Text> { tab.texts(css(".routine:has(:checked) .name")) }
+
+fn steps_from(tab: BrowserTab, minute: Int) -> List<Text> {
+  count = tab.count(css(".lived .cell"))
+  List.filled_by(count - (minute - 10), i => {
+    cell = css(".lived .track > :nth-last-child({count - (minute - 10) - i}) .cell")
+    tab.attribute(cell, "aria-label") else panic("a step has a label")
+  })
+}
+
+fn skip_to_win(tab: BrowserTab) {
+  tab.click("Skip to 8:40")
+  expect tab.is_visible("Take a bow")
+}
+
+fn open_unticked() -> BrowserTab {
+  tab = open_with_four_routines()
+  for name in all_four { tab.click("Run {name}") }
+
+  tab
+}
+
+test "a routine is moved, ticked and walked to, the clock runs on, and that's saved" {
+  set_time_limit(120s)
+  tab = open_with_four_routines()
+  tab.click("Run Door")
+  slide(tab, "Door", 6)
+  choose(tab, "Wait until 8:22")
+  expect tab.texts(css(".here h2")) == ["Juno’s room"] and starts(tab)[1] == "8:30"
+
+  do_now(tab, "Door")
+  expect tab.is_checked("Run Door") and block(tab, "Door") == "1 from 8:24, 1 done"
+  expect steps_from(tab, 22)[..3]
+    == ["8:22 Walk to the top landing", "8:23 Walk to the roof", "8:24 Shut the roof door"]
+  expect time(tab) == "8:35" and block(tab, "Ladder") == "7 from 8:28, 7 done"
+  expect tab.count(css(".toast")) == 0
+  skip_to_win(tab)
+
+  tab.reload()
+  expect starts(tab) == ["8:14", "8:24", "8:28", "8:37"] and ticked(tab) == all_four
+}
+
+test "it doesn't wait for the rolls, and a second go leaves the minutes before it alone" {
+  set_time_limit(120s)
+  tab = open_with_four_routines()
+  do_now(tab, "Shoe")
+  expect time(tab) == "8:12" and block(tab, "Shoe") == "5 from 8:12, 1 stopped"
+  expect tab.texts(css(".why")) == ["The rolls won’t be ready until 8:14."]
+
+  player.idle_until(tab, "8:14")
+  do_now(tab, "Shoe")
+  expect time(tab) == "8:19" and block(tab, "Shoe") == "5 from 8:14, 5 done"
+  expect steps_from(tab, 10)[..5] == [
+    "8:10 Walk to the first landing",
+    "8:11 Walk to the bakery",
+    "8:12 Wait in the bakery",
+    "8:13 Wait in the bakery",
+    "8:14 Rescue the rolls",
+  ]
+  skip_to_win(tab)
+}
+
+test "a routine that begins with a walk starts from wherever that walk can be taken" {
+  tab = open_with_four_routines()
+  rework(tab, "Shoe", ["8:17 Walk to Juno’s room", "Split before"])
+  expect tab.is_visible("Undo")
+  do_now(tab, "Give Juno her shoe")
+  expect block(tab, "Give Juno her shoe") == "2 from 8:10, 1 done, 1 stopped"
+  expect tab.texts(css(".stop :is(b, p)")) == [
+    "“Give Juno her shoe” stopped at 8:11",
+    "Step 2: Give Juno her shoe",
+    "You don’t have Juno’s shoe.",
+  ]
+  expect time(tab) == "8:11" and not tab.is_visible("Undo")
+}
+
+// Presses a button that has to change nothing, and returns the reason that's given.
+fn refusal(tab: BrowserTab, name: Str) -> List<Text> {
+  before = (tab.texts(css(".controls, .here, .lanes")), tab.stored(:local, "butter-side-up"))
+  tab.click("Do it now: {name}")
+  expect (tab.texts(css(".controls, .here, .lanes")), tab.stored(:local, "butter-side-up"))
+    == before
+  notices(tab)
+}
+
+// Each toast ends with the button that dismisses it.
+fn notices(tab: BrowserTab) -> List<Text> {
+  tab.texts(css(".toast")).map(it => it.replace(" ×", ""))
+}
+
+const partway = "“Shoe” is partway through its steps. Let it finish, or take over."
+
+test "it's refused while a routine is partway through, and disabled at 8:40" {
+  tab = open_with_four_routines()
+  choose(tab, "Wait until 8:15")
+  expect refusal(tab, each("Parcel", "Shoe")) == [partway]
+  expect time(tab) == "8:15" and starts(tab) == ["8:14", "8:24", "8:28", "8:37"]
+  expect tab.count(css(".do-now:enabled")) == 4
+  skip_to_win(tab)
+  expect all_four.all(name => tab.is_disabled("Do it now: {name}"))
+}
+
+test "a refusal leaves the clock running, and the wait that it was running for" {
+  tab = open_with_four_routines()
+  choose(tab, "Wait until 8:14")
+  tab.click("Wait until 8:21")
+  expect refusal(tab, "Door") == [partway] and tab.is_visible("Pause")
+  player.wait_for_stop(tab)
+  expect time(tab) == "8:21"
+}
+
+test "it's refused if the routine would run past 8:40, and not if it would end then" {
+  set_time_limit(120s)
+  tab = open_unticked()
+  choose(tab, "Wait until 8:32")
+  expect refusal(tab, "Ladder") == ["There’s no time to finish “Ladder” by 8:40."]
+  choose(tab, "Wait until 8:37")
+  do_now(tab, "Parcel")
+  expect starts(tab) == ["8:14", "8:24", "8:28", "8:39"] and ticked(tab) == ["Parcel"]
+}
+
+test "with storage full, it says so, and the routine still runs" {
+  tab = open_unticked()
+  tab.set_storage_full(true)
+  do_now(tab, "Ladder")
+  expect tab.is_visible(not_saved)
+  expect ticked(tab) == ["Ladder"] and block(tab, "Ladder") == "7 from 8:12, 1 stopped"
+  expect time(tab) == "8:12" and tab.texts(css(".why")) == ["Gus is here, and won’t have it."]
+}
+
+test "it runs a routine a second time, in place of a wait, whether that's paused or not" {
+  set_time_limit(120s)
+  tab = open_unticked()
+  for target in ["Make tea", "Save a routine"] { tab.click(target) }
+
+  tab.type("Name", "Tea")
+  for target in ["Save", "Skip to 8:40", "Wake up again", "Wait until 8:30"] { tab.click(target) }
+
+  if each(true, false) { tab.click("Pause") }
+  expect time(tab) == "8:11" and block(tab, "Tea") == "1 from 8:10, 1 done"
+  do_now(tab, "Tea")
+  expect block(tab, "Tea") == "1 from 8:11, 1 done"
+  expect steps_from(tab, 10) == ["8:10 Make tea", "8:11 Make tea"]
+  test_tabs.wait(1m)
+  expect time(tab) == "8:12"
+  choose(tab, "Let it run")
+  expect time(tab) == "8:40"
+}
+
+test "it replaces an unfinished walk or trip to a noise" {
+  set_time_limit(120s)
+  tab = player.open_with_routines([("Tea", 28, 28)])
+  errand = each("Go to the bakery", "“CLANG!” at 8:28, in the boiler room.")
+  for target in ["Skip to 8:40", "Wake up again", errand] { tab.click(target) }
+
+  do_now(tab, "Tea")
+  expect steps_from(tab, 10)
+    == ["8:10 Walk to the first landing", "8:11 Walk to your flat", "8:12 Make tea"]
+}
+
+test "a routine that you took over from runs after all, even at the start that it had" {
+  set_time_limit(120s)
+  tab = open_with_four_routines()
+  choose(tab, "Wait until 8:{each(12, 13, 14)}")
+  tab.click("Take over")
+  expect tab.texts(css(".remark")) == ["You took over."]
+  do_now(tab, "Shoe")
+  expect time(tab) == "8:19" and block(tab, "Shoe") == "5 from 8:14, 5 done"
+  expect tab.texts(css(".remark")) == []
+}
+
+test "a routine that has just stopped at its first step stops there still, and no time passes" {
+  tab = open_with_four_routines()
+  do_now(tab, "Shoe")
+  tab.click("Run Shoe")
+  do_now(tab, "Shoe")
+  expect time(tab) == "8:12" and ticked(tab) == all_four
+  expect tab.texts(css(".why")) == ["The rolls won’t be ready until 8:14."]
+}
+
+test "a double click does a routine once" {
+  tab = player.open_with_routines([("Tea", 28, 28)])
+  tab.double_click("Do it now: Tea")
+  expect steps_from(tab, 10) == ["8:10 Make tea"] and starts(tab) == ["8:10"]
+}
+
+test "a tab that has missed another's changes keeps them, and goes by the routine as it now is" {
+  set_time_limit(120s)
+  other = open_with_four_routines()
+  before = other.stored(:local, "butter-side-up") else panic("there's a save")
+  rework(other, "Shoe", ["8:16 Swap a roll for the shoe", "Trim all before"])
+  other.click("Forget Door")
+  after = other.stored(:local, "butter-side-up") else panic("there's a save")
+  other.store(:local, "butter-side-up", before)
+  other.close()
+
+  tab = open_game()
+  tab.store(:local, "butter-side-up", after, is_heard: false)
+  if each(true, false) {
+    do_now(tab, "Shoe")
+    expect block(tab, "Shoe") == "3 from 8:11, 1 stopped"
+    expect starts(open_game()) == ["8:11", "8:28", "8:37"]
+  } else {
+    do_now(tab, "Door")
+    expect notices(tab) == ["Another tab has just removed that routine."]
+    expect time(tab) == "8:10" and tab.stored(:local, "butter-side-up") == after
+  }
+}
+
+test "one tab's press doesn't disturb a run of the same routine in another" {
+  one = open_with_four_routines()
+  choose(one, "Wait until 8:14")
+  one.click("Carry on")
+  do_now(open_game(), "Shoe")
+  player.wait_for_stop(one)
+  expect time(one) == "8:19" and starts(one) == ["8:12", "8:24", "8:28", "8:37"]
+  skip_to_win(one)
+}
