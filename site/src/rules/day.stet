@@ -223,6 +223,11 @@ fn Day.upcoming(self, plan: [Routine]) -> Routine? {
   plan.first_where(routine => routine.start > @morning.now().minute and @report_on(routine) is none)
 }
 
+// The first of the routines that are still to begin, even if it isn't yet time to set off.
+pub fn Day.next_up(self, plan: [Routine]) -> Routine? {
+  plan.first_where(routine => routine.start >= @morning.now().minute and @report_on(routine) is none)
+}
+
 // The routine that you'd be late for, if this minute ended at that place.
 pub fn Day.missed_from(self, plan: [Routine], place: Place) -> Routine? {
   next = try @upcoming(plan)

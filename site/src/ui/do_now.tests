@@ -191,6 +191,46 @@ test "a routine that has just stopped at its first step stops there still, and n
   expect tab.texts(css(".why")) == ["The rolls won’t be ready until 8:14."]
 }
 
+const shoe_is_first = "“Shoe” starts at 8:14, so it comes first."
+
+test "on the way to one routine, you turn round for another that can start sooner" {
+  tab = open_with_four_routines()
+  choose(tab, "Wait until 8:12")
+  expect tab.is_visible("On the way to “Shoe”")
+  tab.click("Do it now: Door")
+  expect steps_from(tab, 12) == ["8:12 Walk to the roof"] and notices(tab) == []
+  expect starts(tab) == ["8:14", "8:13", "8:28", "8:37"] and ticked(tab) == all_four
+}
+
+test "a routine that's due sooner, or as soon and in a higher row, comes first, and that's said" {
+  set_time_limit(120s)
+  (minute, start) = each((12, "8:14"), (13, "8:14"), (14, "8:15"))
+  tab = open_with_four_routines()
+  choose(tab, "Wait until 8:{minute}")
+  tab.click("Do it now: Parcel")
+  expect notices(tab) == [shoe_is_first] and starts(tab) == ["8:14", "8:24", "8:28", start]
+  player.wait_for_stop(tab)
+  expect tab.is_visible("“Parcel” stopped at {start}")
+  expect tab.texts(css(".why")) == ["You were busy with “Shoe”."]
+  choose(tab, "Carry on")
+  expect block(tab, "Shoe") == "5 from 8:14, 5 done"
+}
+
+test "it doesn't walk you away from a sooner routine that you're waiting for, unless that's unticked" {
+  set_time_limit(120s)
+  is_unticked = each(false, true)
+  tab = open_with_four_routines()
+  choose(tab, "Go to the bakery")
+  if is_unticked { tab.click("Run Shoe") }
+  tab.click("Do it now: Door")
+  expect starts(tab) == ["8:14", "8:15", "8:28", "8:37"]
+  if is_unticked {
+    expect notices(tab) == [] and steps_from(tab, 12) == ["8:12 Walk to the first landing"]
+  } else {
+    expect notices(tab) == [shoe_is_first] and steps_from(tab, 12) == ["8:12 Wait in the bakery"]
+  }
+}
+
 test "a double click does a routine once" {
   tab = player.open_with_routines([("Tea", 28, 28)])
   tab.double_click("Do it now: Tea")
