@@ -85,3 +85,16 @@ pub fn rename(tab: BrowserTab, name: Str, typed: Str) {
   tab.type("Name", typed)
   for target in ["Rename", "Close"] { tab.click(target) }
 }
+
+pub fn is_inside(tab: BrowserTab, inner: Str, outer: Str) -> Bool {
+  (a, b) = (tab.bounding_box(css(inner)), tab.bounding_box(css(outer)))
+  b.x <= a.x and a.x + a.width <= b.x + b.width and b.y <= a.y and a.y + a.height <= b.y + b.height
+}
+
+pub fn tab_to(tab: BrowserTab, target: Str, key: Str = "tab") {
+  for _ in 0..100 {
+    if not tab.is_focused(target) { tab.press(key) }
+  }
+
+  expect tab.is_focused(target)
+}

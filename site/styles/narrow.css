@@ -1,3 +1,11 @@
+/* A routine's buttons go under its name, to leave the minutes their room. */
+@media (width < 1100px) {
+  .timeline { --label-width: 250px }
+  .lane > :first-child { flex-wrap: wrap; padding: 3px 6px }
+  .routine .name { flex-basis: calc(100% - 80px) }
+  .routine .do-now { margin-left: 0 }
+}
+
 @media (width < 900px) {
   .game, .game.theatre { grid-template-columns: minmax(0, 1fr); padding: 0 8px 12px }
   .side-panel { height: 22rem }
@@ -24,8 +32,7 @@
   .ending p { font-size: 0.85rem }
 
   .timeline { --label-width: 176px }
-  .lane > :first-child { flex-wrap: wrap; padding: 3px 6px }
-  .routine .name { flex-basis: 80px }
+  .routine .do-now { width: 100%; height: 30px; margin: 3px 0 4px; font-size: 0.9rem }
   .routine :is(.icon, .edit) { width: 40px }
 
   dialog.editor { gap: 8px; padding: 12px }

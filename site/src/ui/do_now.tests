@@ -1,6 +1,8 @@
 // The "Do it now" button in a routine's row.
 import test_tabs { BrowserTab, css }
-import ../player { block, choose, open_game, open_with_four_routines, rework, slide, time }
+import ../player {
+  block, choose, is_inside, open_game, open_with_four_routines, rework, slide, time,
+}
 
 with test_tabs
 
@@ -268,4 +270,33 @@ test "one tab's press doesn't disturb a run of the same routine in another" {
   player.wait_for_stop(one)
   expect time(one) == "8:19" and starts(one) == ["8:12", "8:24", "8:28", "8:37"]
   skip_to_win(one)
+}
+
+test "from a phone up, each row shows its name, its start and the button" {
+  set_time_limit(180s)
+  tab = open_with_four_routines()
+  tab.resize(each(360, 768, 1280), 740)
+  expect not tab.overflows_horizontally(css("html"))
+  expect tab.texts(css(".routine :is(.name, time, .do-now)")).join(" ")
+    == "Shoe 8:14 Do it now Door 8:24 Do it now Ladder 8:28 Do it now Parcel 8:37 Do it now"
+  for row in 1..=4 {
+    label = ".routine:nth-last-child({row}) > :first-child"
+    expect is_inside(tab, label, ".timeline")
+    for part in [".name", "time", ".do-now"] {
+      expect is_inside(tab, "{label} {part}", label)
+      expect not tab.overflows_horizontally(css("{label} {part}"))
+    }
+  }
+}
+
+test "by keyboard alone, on a phone, a routine is done now, and its button keeps the focus" {
+  set_time_limit(180s)
+  tab = open_with_four_routines()
+  tab.resize(360, 740)
+  player.tab_to(tab, "Do it now: Shoe")
+  tab.press(each("enter", "space"))
+  player.wait_for_stop(tab)
+  expect starts(tab) == ["8:12", "8:24", "8:28", "8:37"] and time(tab) == "8:12"
+  expect tab.is_focused("Do it now: Shoe")
+  expect is_inside(tab, ".routine:nth-last-child(4) time", ".timeline")
 }

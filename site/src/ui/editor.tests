@@ -1,7 +1,9 @@
 import json
 import test_tabs { BrowserTab, css }
 import ../rules/memory { Memory }
-import ../player { block, choose, open_with_four_routines, rework, rows, slide, time }
+import ../player {
+  block, choose, is_inside, open_with_four_routines, rework, rows, slide, tab_to, time,
+}
 
 with test_tabs
 
@@ -258,11 +260,6 @@ test "undoing a split closes the editor of its second part, and doesn't blame an
   expect tab.has_text(css(".toast"), "since you undid the split that made it.")
 }
 
-fn is_inside(tab: BrowserTab, inner: Str, outer: Str) -> Bool {
-  (a, b) = (tab.bounding_box(css(inner)), tab.bounding_box(css(outer)))
-  b.x <= a.x and a.x + a.width <= b.x + b.width and b.y <= a.y and a.y + a.height <= b.y + b.height
-}
-
 test "a phone shows each routine's start, and can reach every step and every edit" {
   set_time_limit(180s)
   tab = open_with_four_routines()
@@ -298,14 +295,6 @@ test "a phone shows all of an ending that names a stop, and the editor opens at 
   expect is_inside(tab, ".ending section", ".stage") and not tab.overflows_horizontally(css("html"))
   tab.click("Edit")
   expect is_inside(tab, ".steps .why", ".steps")
-}
-
-fn tab_to(tab: BrowserTab, target: Str, key: Str = "tab") {
-  for _ in 0..100 {
-    if not tab.is_focused(target) { tab.press(key) }
-  }
-
-  expect tab.is_focused(target)
 }
 
 test "by keyboard alone, a routine is renamed to three spaces, and split, and that's undone" {

@@ -52,6 +52,13 @@ view Method() {
       </p>
     </li>
     <li>
+      <Icon name={icons.zap}/>
+      <p>
+        <b>"Seize the moment. "</b>
+        "Press a routine’s Do it now to set off for it at once. It keeps its new time on later Tuesdays."
+      </p>
+    </li>
+    <li>
       <Icon name={icons.pencil}/>
       <p>
         <b>"Rework. "</b>

@@ -103,3 +103,9 @@ test "the help mentions editing" {
   tab.click("Help")
   expect tab.has_text(css("dialog"), "Press a routine’s Edit to rename, trim or split it")
 }
+
+test "the help mentions doing a routine now" {
+  tab = open_game()
+  tab.click("Help")
+  expect tab.has_text(css("dialog"), "Press a routine’s Do it now to set off for it at once.")
+}
