@@ -225,7 +225,20 @@ fn Day.upcoming(self, plan: [Routine]) -> Routine? {
 
 // The first of the routines that are still to begin, even if it isn't yet time to set off.
 pub fn Day.next_up(self, plan: [Routine]) -> Routine? {
-  plan.first_where(routine => routine.start >= @morning.now().minute and @report_on(routine) is none)
+  claim every routine: Routine {
+    if routines.is_in_order(plan) { (result == routine) == @is_next(plan, routine) }
+  }
+
+  // If it leaves just time for the walk, you set off for it or begin it this minute.
+  claim if result is some(next) and routines.is_in_order(plan) and @running is none {
+    if next.start == @morning.now().minute + next.minutes_from(@morning.now().you) {
+      @cue(plan) is some(cue) and cue.routine() == next
+    }
+  }
+
+  plan.first_where(
+    routine => routine.start >= @morning.now().minute and @report_on(routine) is none
+  )
 }
 
 // The routine that you'd be late for, if this minute ended at that place.
@@ -437,6 +450,20 @@ pub fn Day.take_over(edit self, plan: [Routine]) {
 // Takes back a take-over that came before the routine's first step, so that it can run at that same
 // start after all.
 pub fn Day.call_back(edit self, routine: Routine) {
+  claim identical(@morning, old @morning) and @running == old @running
+
+  // No other report is lost, so a stop, or a step that counts as done, stays on the record.
+  claim every report: Report {
+    is_taken_back =
+      report.outcome == :taken_over and report.done == 0 and old @report_on(routine) == report
+    @reports.has(report) == (old @reports.has(report) and not is_taken_back)
+  }
+
+  // Nothing that it did earlier keeps it from running, unless it has stopped at this very minute.
+  claim if routine.start >= @morning.now().minute and @report_on(routine) is some(report) {
+    report.outcome is :unmet(_) and report.done == 0 and report.minute() == @morning.now().minute
+  }
+
   @reports.retain(report => {
     not (is_same_run(report.routine, routine)
       and report.outcome == :taken_over

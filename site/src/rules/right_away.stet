@@ -2,7 +2,10 @@
 // residents, so it's never refused because a step would fail.
 import ./clock
 import ./day { Day }
+import ./deeds { Step }
+import ./places { Place }
 import ./routines { Playbook, Routine }
+import ./world { World }
 
 pub type Refusal = under_way(name: Text) | gone | past_landing(name: Text)
 
@@ -16,6 +19,31 @@ pub fn Refusal.explain(self) -> Text {
 
 // Moves and ticks the routine, and returns it as it then is.
 pub fn schedule(edit book: Playbook, id: Int, today: Day) -> Routine {
+  spec minute = today.morning.now().minute
+  spec you = today.morning.now().you
+  claim succeeds
+    == (today.running is none and any was in old book.routines {
+      was.id == id and minute + was.minutes_from(you) + was.steps.size <= 40
+    })
+
+  claim if fails { identical(book, old book) }
+
+  // Only that routine changes, and only in its start and its tick.
+  claim book.routines.size == old book.routines.size
+  claim every i, was in old book.routines {
+    if succeeds and was.id == id {
+      book.routines[i] == result
+        and result == Routine { ..was, start: result.start, is_placed: true }
+    } else {
+      book.routines[i] == was
+    }
+  }
+
+  claim if succeeds { result.start == minute + result.minutes_from(you) }
+
+  // It's never put behind the clock, where it would wait for next Tuesday.
+  claim if succeeds { not today.waits_for_next_tuesday(result) }
+
   if today.running is some(other) { fail Refusal.under_way(book.name_of(other)) }
   routine = book.find(id) else fail Refusal.gone
   now = today.morning.now()
@@ -25,4 +53,15 @@ pub fn schedule(edit book: Playbook, id: Int, today: Day) -> Routine {
   book.move(id, start)
   book.set_placed(id, true)
   Routine { ..routine, start, is_placed: true }
+}
+
+// The walk that `schedule` allows for is the shortest. It's over just when you're where the first
+// step can be taken, each minute of going straight there takes one off, and no walk takes off more.
+pub proof fn no_walk_is_quicker(routine: Routine, from: Place, to: Place) {
+  claim (routine.minutes_from(from) == 0) == routine.steps[0].needs()[0].holds(World { you: from })
+  claim routine.minutes_from(from.toward(routine.steps[0].place))
+    == max(0, routine.minutes_from(from) - 1)
+  claim if (Step { deed: :walk, place: to }).first_unmet(World { you: from }) is none {
+    routine.minutes_from(to) >= routine.minutes_from(from) - 1
+  }
 }

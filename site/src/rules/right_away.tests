@@ -1,7 +1,4 @@
-import ./deeds { Step }
-import ./places { Place }
 import ./scripts { Direction, four_routines }
-import ./world { World }
 
 // A day on which no routine has run.
 fn day_after(script: [Direction]) -> Day {

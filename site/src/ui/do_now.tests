@@ -9,7 +9,12 @@ with test_tabs
 const all_four: List<Text> = ["Shoe", "Door", "Ladder", "Parcel"]
 const not_saved = "The change couldn’t be saved, so a reload may lose it."
 
-fn do_now(tab: BrowserTab, name: Str) { choose(tab, "Do it now: {name}") }
+// Presses the button and waits for the clock to stop. No minute that had been lived may change.
+fn do_now(tab: BrowserTab, name: Str) {
+  before = steps_from(tab, 10)
+  choose(tab, "Do it now: {name}")
+  expect steps_from(tab, 10).starts_with(before)
+}
 
 fn starts(tab: BrowserTab) -> List<Text> { tab.texts(css(".routine time")) }
 

@@ -27,7 +27,10 @@ fn do_now(routine: Routine) {
   }
 
   if departure.ahead is some(other) {
-    toasts.show("“{other.name}” starts at {clock.time(other.start)}, so it comes first.", kind: :warning)
+    toasts.show(
+      "“{other.name}” starts at {clock.time(other.start)}, so it comes first.",
+      kind: :warning,
+    )
   }
 
   if not departure.is_stored {
