@@ -52,7 +52,7 @@ passes.
 
 It's refused while any routine is partway through its steps, if the routine would run past 8:40, or
 if another tab has removed it. A refusal says why, and changes nothing, so a running clock runs on.
-At 8:40 the button is disabled.
+At 8:40 the button is disabled. A tab that had missed another's edit does the routine as it now is.
 
 It calls no other routine off. One that's ticked and due sooner, or at the same minute and in a higher
 row, still comes first, and the page says so. Then you don't set off at once, and the clash plays out
@@ -82,6 +82,12 @@ doesn't end the offer, but a reload does.
 
 The editor shows what another tab does to its routine, and closes with a notice if that's gone. An
 edit that was aimed at a routine as it no longer is, in a tab that had missed the change, is refused.
+
+## An open question
+
+Should *Do it now* call off a routine that's due first? The ticket says that you set off at once, but
+also that no other routine changes, and the rule is that no step makes you late for the next one. For
+now that rule is kept, as "Doing a routine now" says.
 
 ## Limits
 
@@ -150,7 +156,8 @@ if the new start falls within it, the explanation is "It was already running."
 - The clock never says that you took over. Taking over calls off just the routine that has the minute.
 - A routine that has stopped doesn't run again that morning, unless it's moved to a new time.
 - The clock never passes a routine's start without running it or reporting on it, and none is
-  dropped halfway without a report. No earlier minute or report is ever changed.
+  dropped halfway without a report. No earlier minute is ever changed. Nor is a report, except that
+  *Do it now* can take back a take-over that came before the routine's first step.
 - A ticked routine whose start has passed has taken a step from there, has a report, or waits for
   next Tuesday. One that waits has taken no such step, and doesn't have the minute.
 - Skipping always gets the morning to 8:40, with a report on each routine that was yet to start.
@@ -190,10 +197,28 @@ pair of rooms. Also only tested: that each button makes its own edit and is told
 under way, that editing leaves today's steps alone, names, the words for refusals, when the offer to
 *Undo* ends, two tabs, the keyboard and the phone.
 
+### *Do it now* changes one start and one tick, and never the past
+
+**Proved, about the timeline:**
+- It changes only that routine's start and tick. The start is this minute plus the walk there, and no
+  other way of walking is quicker.
+- It's refused just when a routine is partway through, or this one is gone or would run past 8:40. A
+  refusal changes no routine.
+
+**Proved, about the morning:**
+- Taking back a take-over changes no lived minute, and drops no other report. After that, nothing
+  that the routine did today keeps it from running, unless it has stopped at this very minute.
+- If it's the next in the plan, you set off for it or begin it in this minute.
+
+**Only tested:** that the button puts these together, for the right routine, and leaves today's steps
+alone. Also only tested: that a refusal leaves the clock and an unfinished wait as they were, that a
+press replaces what was unfinished, when the clock stops, the notices, two tabs, the keyboard and
+the phone.
+
 ### Nothing is called saved when it isn't, and no save is set aside without a word
 
-If the browser won't store a routine, an edit or an edit's *Undo,* the page says that it couldn't be
-saved. That tab still has it, and it's stored with the next save that works.
+If the browser won't store a routine, an edit, an edit's *Undo* or what *Do it now* changes, the page
+says that it couldn't be saved. That tab still has it, and it's stored with the next save that works.
 
 A save that can't be read isn't repaired. A new game begins, and a notice says so until it's
 dismissed. If the save is damaged while the page is open, that tab's game takes its place, and the
