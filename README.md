@@ -97,7 +97,13 @@ now that rule is kept, as "Doing a routine now" says.
 
 ## The rules that it keeps
 
-A proof is about calls that don't panic, and none is about what the page draws.
+These limits apply to all of the proofs below:
+- They're about calls that don't panic, and never about what the page draws.
+- They take the building as given. How long a walk takes, where the residents go, and what each deed
+  requires and changes are only tested.
+- That each button and dialog calls the right rule, for the right routine, is only tested.
+
+A *report* is today's record of how a routine ended: it finished, it stopped, or you took over.
 
 ### The same actions at the same minutes make the same morning
 
@@ -120,7 +126,7 @@ latest win.
 **Proved,** with the first three relying on Stet's experimental model of a page:
 - Waking puts the building back as it is at 8:10, with the clock stopped, and with no steps, running
   routine, reports or unfinished walk. It doesn't touch what's saved.
-- The page saves only when it takes notes on a minute, edits a routine or starts afresh.
+- The page saves only when it takes notes on a minute, changes your routines or starts afresh.
 - It starts afresh only after you've answered yes to a question.
 - Taking notes on a minute adds just the clues that you were shown, and loses none. It keeps just the
   latest time and place at which each scene with a clue was heard, counts a Tuesday at 8:40, and
@@ -141,35 +147,35 @@ if the new start falls within it, the explanation is "It was already running."
 - Moving or unticking one changes only its start or its tick. Forgetting removes only that one, and
   undoing that puts it back as it was, in its old row.
 - No two routines share an id, and no edit frees an old id for a new routine.
-- The plan for the clock has just the ticked routines, with the sooner first, or the older in a tie.
+- The running order has just the ticked routines, with the sooner first, or the higher row in a tie.
 
 **Proved, about the morning:**
-- A routine that has begun has each minute until it ends or stops. Otherwise the next in the plan
-  does, from the last minute at which you could set off, and each minute's walk takes you nearer. In
-  any other minute your own step is taken, if it can be and wouldn't make you late.
+- A routine that has begun is in charge until it ends or stops. Otherwise the next one takes charge at
+  the last minute at which you could set off, and each minute's walk takes you nearer.
+- In any other minute your own step is taken, if it can be and wouldn't make you late.
 - If there's time to get to the next routine, no step takes that away. Moving or ticking one can
   still leave too little time, and so can the routine before it.
 - If a routine's step can be taken, it is, and any other that starts then is told to give way.
 - If it can't, the routine stops there, and the morning is unchanged. Its earlier steps were all
   taken at their minutes, and the requirement that it names didn't hold.
 - If a routine says that you were busy with another, you did spend that minute on the other's step.
-- The clock never says that you took over. Taking over calls off just the routine that has the minute.
-- A routine that has stopped doesn't run again that morning, unless it's moved to a new time.
-- The clock never passes a routine's start without running it or reporting on it, and none is
-  dropped halfway without a report. No earlier minute is ever changed. Nor is a report, except that
-  *Do it now* can take back a take-over that came before the routine's first step.
-- A ticked routine whose start has passed has taken a step from there, has a report, or waits for
-  next Tuesday. One that waits has taken no such step, and doesn't have the minute.
-- Skipping always gets the morning to 8:40, with a report on each routine that was yet to start.
+- The clock never says that you took over. Taking over calls off just the routine that's in charge.
+- A routine that has stopped gets no second go that morning, unless its start or its steps change.
+- The clock never passes a ticked routine's start without running it or reporting on it, and none is
+  dropped halfway without a report.
+- No earlier minute is ever changed. Nor is a report, except that *Do it now* can take back a
+  take-over that came before the routine's first step.
+- A ticked routine whose start has passed has begun, has a report, or waits for next Tuesday. One
+  that waits isn't in charge, and has no step marked as done.
+- Skipping always gets the morning to 8:40, with a report on each ticked routine that was to come.
 
 **Checked when a save is read:** that its routines fit in the morning, and that their ids are in
 order and below the next one. A save that fails is treated as unreadable.
 
-**Only tested:** that the page hands the whole plan to the clock and each edit to the right routine,
-that starting afresh keeps old ids out of use, what each deed requires and changes, when the clock
-pauses, which rooms are disabled, the explanations' words and when they show, the timeline's
-remarks, how long *Undo* is offered, and play in two tabs. Each kind of refusal is read in a test
-that gets there by a player's steps.
+**Only tested:** that the page gives the clock every ticked routine, that starting afresh keeps old
+ids out of use, when the clock pauses, which rooms are disabled, the explanations' words and when
+they show, the timeline's remarks, how long *Undo* is offered, and play in two tabs. Each kind of
+refusal is read in a test that gets there by a player's steps.
 
 ### An edit changes just what it says, and never the past
 
@@ -178,24 +184,28 @@ that gets there by a player's steps.
   and a split loses none. Adding or removing a wait keeps the start, and the other steps in order.
 - A join keeps both routines' steps at their minutes. Each minute between them is a wait, or from the
   last minute at which you could set off, a walk, and these bring you to where the later one begins.
-- A trim, a wait or a split can be made just where "Editing a routine" says, and a join just when
+- A trim, a wait or a split is possible just where "Editing a routine" says, and a join just when
   there's time for the walk. The next routine is the first ticked one after it in running order.
 
 **Proved, about the timeline and the morning:**
 - An edit replaces only the routine that it was aimed at, and the next if it's a join. Those were
   still in the save as they were seen, and neither was under way. A refusal changes nothing.
-- *Undo* works just when the routines that the edit touched are as it left them. It puts back what
+- *Undo* works only if the routines that the edit touched are as it left them. It puts back what
   they were, and changes no other.
 - Whatever has been done to a routine, each step that counts as done was taken today, at its minute.
-- The first stop is never a take-over, and no routine stopped at an earlier minute.
+- The stop that a losing ending names is the morning's earliest, and is never a take-over.
 
 **Checked whenever a routine is made:** that it has a step, and lies within 8:10 to 8:40.
 
 **Only tested:** that after any split or join, a morning with no stops is the same when it's left to
 itself from 8:10. The tests try every split and join of generated timelines, and a join between each
-pair of rooms. Also only tested: that each button makes its own edit and is told which routine is
-under way, that editing leaves today's steps alone, names, the words for refusals, when the offer to
-*Undo* ends, two tabs, the keyboard and the phone.
+pair of rooms. These are only tested too:
+- That the edit you asked for is the one that reaches the timeline, that it isn't refused without
+  cause, and that an unticked routine can't be joined.
+- That *Undo* still works after other routines have changed, and when its offer ends.
+- That the editor knows which routine is under way, and leaves today's steps alone.
+- That every step that was taken is marked as done.
+- What a routine is renamed to, the words for refusals, two tabs, the keyboard and the phone.
 
 ### *Do it now* changes one start and one tick, and never the past
 
@@ -206,14 +216,14 @@ under way, that editing leaves today's steps alone, names, the words for refusal
   refusal changes no routine.
 
 **Proved, about the morning:**
-- Taking back a take-over changes no lived minute, and drops no other report. After that, nothing
-  that the routine did today keeps it from running, unless it has stopped at this very minute.
-- If it's the next in the plan, you set off for it or begin it in this minute.
+- Taking back a take-over changes no lived minute, and drops no other report.
+- Nothing that the routine did earlier today keeps it from running, unless it has stopped at this
+  very minute.
+- If no other routine is due first, you set off for it or try its first step in this minute.
 
-**Only tested:** that the button puts these together, for the right routine, and leaves today's steps
-alone. Also only tested: that a refusal leaves the clock and an unfinished wait as they were, that a
-press replaces what was unfinished, when the clock stops, the notices, two tabs, the keyboard and
-the phone.
+**Only tested:** that the press as a whole leaves today's steps alone and replaces what was
+unfinished, that a refusal leaves the clock and an unfinished wait as they were, when the clock
+stops, the notices, two tabs, the keyboard and the phone.
 
 ### Nothing is called saved when it isn't, and no save is set aside without a word
 
@@ -226,9 +236,10 @@ notice says that instead. The old text stays where it is until the next save, wh
 `butter-side-up.unread`, with a number after that if the name is taken. A reload shows the notice
 again only until then.
 
-**Checked by the compiler:** every save goes through the one function that looks for damage first.
+**Checked by the compiler:** every save goes through one function.
 
-**Only tested:** all of these notices, and that the old text is kept.
+**Only tested:** that this function looks for damage first, all of these notices, and that the old
+text is kept. REVIEWS.md has three known bugs in which the rules of this section don't hold.
 
 ### The puzzle
 
