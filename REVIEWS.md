@@ -60,3 +60,69 @@ I played the built page in Chromium, at 1280 by 900 and on a 360 by 740 touch sc
   with the red notice scrolled out of sight above and the row's remark cut off at the right.
 - **On a phone, may a notice cover the clock and *Pause?*** The refusal in the ticket's case 4 does,
   and a refusal leaves a running clock running.
+
+## 2027-01-08, a second look, at cbc1353
+
+Five more bugs, numbered on from those above. One is in the puzzle, one needs two tabs, and three are
+in the layout. None loses saved work. The code hasn't changed since the review above, so I didn't try
+its bugs again.
+
+### What I tried
+
+I played the built page in Chromium, where the first review hadn't looked.
+- I read each note, hint, refusal and diary line against the rules, and played those that looked wrong.
+- The endings and the performance at 16 sizes from 320 to 1920 wide, and with larger text. The dialogs
+  at six sizes. Dark mode and forced colours.
+- 5,800 random presses in 29 games, shared between two tabs with a healthy store. Nothing failed, and
+  after each press both timelines showed what was saved.
+- The slider in *Save a routine* by mouse and by touch, double taps, and four pins on one minute.
+- Storage that's blocked or cleared, and coming back by *Back* after another tab's changes.
+- Names with a NUL, half an emoji, a right-to-left mark or too many letters, through a reload.
+
+### Bugs
+
+**4. Gus won't lend the ladder when all that the notebook asks for is true.**
+- *Input:* in a new game, go to the lobby and talk to Gus. The notebook says, "Once the ladder’s in the
+  boiler room, Gus will lend it for hot tea." Wait until 8:18, take the ladder, and stand it up in the
+  boiler room. Go to your flat, make tea, and go back to the boiler room. It's 8:26.
+- *Right answer:* he trades, since he's there with the ladder and your tea is hot. If he isn't meant
+  to, the note mustn't promise it, and the refusal must name what's missing.
+- *What it did:* it refused *Trade tea for the ladder* with "The ladder is standing in the boiler
+  room.", which is the note's own condition. *Take the ladder* was refused too, as Gus was there. It
+  was the same at 8:33 and 8:34. If Gus carries the ladder there himself, the trade is offered at 8:33.
+
+**5. With large text or a narrow screen, a winning ending cuts off its buttons.**
+- *Input:* on a 360 by 740 touch screen, with the browser's font size at 24 in place of 16, open the
+  four routines and skip to 8:40.
+- *Right answer:* *Wake up again* can be seen and pressed, since no other control starts the next Tuesday.
+- *What it did:* the button was wholly hidden below the picture's edge, and a swipe didn't bring it up,
+  so by touch it takes a reload to go on. The performance's *Encore* was hidden too, as it was at font
+  size 20 in a 960 by 900 window. At the usual font size and 320 by 568, 7 of its 44 pixels showed.
+
+**6. *Take a bow* can retell a morning other than the one that you've just won.**
+- *Input:* open the four routines in tab A, and skip to 8:40. In tab B, make tea and skip to 8:40, which
+  also wins. In A, press *Take a bow.*
+- *Right answer:* A's morning, which has no tea. README.md says "*Take a bow* to see that morning retold".
+- *What it did:* it told B's, with "You pour a mug of tea from a showy height" at 8:10. If B starts afresh
+  instead, A's performance stays at 8:10 with nothing to tell, and *Skip to the toast* is disabled.
+
+**7. On a phone, the welcome opens scrolled to its end, past the goal of the game.**
+- *Input:* open a new game on a touch screen with 375 by 553 for the page, or 740 by 360.
+- *Right answer:* it opens at its top. "Make it land butter side up." is there, and isn't in the help.
+- *What it did:* the picture, the heading, the story and the goal were all out of sight above, with
+  *Wake up* in view. At 360 by 740 the picture and heading were. The help opens at its end too.
+
+**8. In a window 900 to about 975 wide, the top bar runs off the right edge.**
+- *Input:* open the four routines in a window 900 by 700. Or win with them at 960 by 800.
+- *Right answer:* the bar fits, as it does at 899 and at 1000.
+- *What it did:* *Skip to 8:40* was cut off, by 50 pixels at 900, and the whole page scrolled sideways.
+  The exact widths depend on the fonts.
+
+### For the owner to decide
+
+- **Should what's said follow the morning more closely?** Forget "Parcel", wait until 8:38, and warn
+  Mr Pell. He has just said "That clock is SLOW" and gone up the ladder, and now says that his clock
+  "has never been wrong. If it were, I’d be up the nearest ladder". If you're holding the ladder in
+  his kitchen at 8:38, he "looks about for a ladder, and there isn’t one".
+- **Should a move have an *Undo?*** At 360 wide, "Ladder" can fill all that's seen of its lane. A swipe
+  there to scroll the timeline moved it from 8:28 to 8:26 and saved that, with no notice.
