@@ -1,9 +1,14 @@
 // The save, when storage is full, or something other than this tab changes it.
+import json
+import random
 import test_tabs { BrowserTab, css, wait }
+import ./rules/memory { Memory }
+import ./rules/scripts
 import ./player { choose, open_game, open_with_four_routines, rename, rows, time }
 
 with test_tabs
 
+const save_key = "butter-side-up"
 const changes_lost = "Another tab has saved its game, so this tab’s unsaved changes were lost."
 
 test "a tab that couldn't save gives way to another tab's save, says so, and saves again" {
@@ -43,4 +48,84 @@ test "today's steps stay when unsaved changes are lost, and a routine that's und
   expect time(one) == "8:16" and player.block(one, "Shoe") == "5 from 8:14, 2 done"
   one.click("Skip to 8:40")
   expect one.is_visible("Take a bow") and other.is_visible("Your winning morning")
+}
+
+// What README.md's rules say a tab and the browser hold, as the names of the routines.
+data Model {
+  shown: List<Text> = [],
+  stored: List<Text> = [],
+  is_full: Bool = false,
+  has_unsaved: Bool = false,
+  has_missed_a_write: Bool = false,
+  losses: Int = 0,
+}
+
+fn Model.look(edit self) {
+  if not @has_missed_a_write { return }
+  @has_missed_a_write = false
+  if @has_unsaved { @losses += 1 }
+  @has_unsaved = false
+  @shown = @stored
+}
+
+fn Model.save(edit self) {
+  @has_unsaved = @is_full
+  if not @is_full { @stored = @shown }
+}
+
+fn stored_game(tab: BrowserTab) -> Memory? {
+  json.try_decode<Memory>(try tab.stored(:local, save_key))
+}
+
+// Something happens to the save, and then the player may save a routine, with or without room.
+type Meddling = nothing | other_tab_saves
+data Round { meddling: Meddling, is_heard: Bool, is_full: Bool, saves: Bool }
+
+// A page is slow to test, so this draws a few long sessions in place of hundreds of short ones.
+fn draw_rounds(seed: u64) -> List<Round> {
+  var rng = random.new(seed)
+  List.filled_by(8, _ => Round {
+    meddling: Meddling.all[rng.below(Meddling.all.size)],
+    is_heard: rng.below(2) == 0,
+    is_full: rng.below(2) == 0,
+    saves: rng.below(4) > 0,
+  })
+}
+
+test "whatever happens to the save, a tab with room saves, and nothing is lost without a word" {
+  set_time_limit(120s)
+  rounds = draw_rounds(u64(each(0..20)))
+  tab = player.open_with_routines([])
+  tab.click("Make tea")
+  var model = Model {}
+  for i, round in rounds {
+    tab.set_storage_full(round.is_full)
+    model.is_full = round.is_full
+    match round.meddling {
+      :nothing => {}
+      :other_tab_saves => {
+        var theirs = stored_game(tab) else panic("there's a save")
+        theirs.playbook.save("Theirs {i}", scripts.played([:act(:make_tea)]), 10, 10)
+        tab.store(:local, save_key, json.encode(theirs), is_heard: round.is_heard)
+        model.stored.push("Theirs {i}")
+        model.has_missed_a_write = true
+      }
+    }
+
+    if round.meddling != :nothing and round.is_heard { model.look() }
+    if round.saves {
+      tab.click("Save a routine")
+      tab.type("Name", "Mine {i}")
+      tab.click("Save")
+      model.look()
+      model.shown.push("Mine {i}")
+      model.save()
+      expect tab.is_visible("“Mine {i}” couldn’t be saved, so a reload may lose it.")
+        == model.has_unsaved
+    }
+
+    expect rows(tab) == model.shown
+    expect stored_game(tab)?.playbook.routines.map(it => it.name) == model.stored
+    expect tab.count(css(".toast"), showing: changes_lost) == model.losses
+  }
 }
