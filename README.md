@@ -94,6 +94,9 @@ now that rule is kept, as "Doing a routine now" says.
 - A reload starts the morning again, so steps that aren't in a routine are lost.
 - The save is in ordinary browser storage, where a crash, or two tabs saving in one instant, can
   lose the latest change.
+- Two games aren't merged. If another tab saves while this one has changes that it couldn't store,
+  the stored game wins. This tab shows it, says that its unsaved changes were lost, and saves as usual
+  from then on. Today's steps stay.
 
 ## The rules that it keeps
 
@@ -126,7 +129,8 @@ latest win.
 **Proved,** with the first three relying on Stet's experimental model of a page:
 - Waking puts the building back as it is at 8:10, with the clock stopped, and with no steps, running
   routine, reports or unfinished walk. It doesn't touch what's saved.
-- The page saves only when it takes notes on a minute, changes your routines or starts afresh.
+- The page saves only when it takes notes on a minute, changes your routines, starts afresh, or
+  deals with a change that something else has made to the save.
 - It starts afresh only after you've answered yes to a question.
 - Taking notes on a minute adds just the clues that you were shown, and loses none. It keeps just the
   latest time and place at which each scene with a clue was heard, counts a Tuesday at 8:40, and
@@ -228,7 +232,8 @@ stops, the notices, two tabs, the keyboard and the phone.
 ### Nothing is called saved when it isn't, and no save is set aside without a word
 
 If the browser won't store a routine, an edit, an edit's *Undo* or what *Do it now* changes, the page
-says that it couldn't be saved. That tab still has it, and it's stored with the next save that works.
+says that it couldn't be saved. That tab still has it, and it's stored with the next save that works,
+unless another tab saves first (see "Limits").
 
 A save that can't be read isn't repaired. A new game begins, and a notice says so until it's
 dismissed. If the save is damaged while the page is open, that tab's game takes its place, and the

@@ -1,4 +1,5 @@
 // The page's state, in two parts: `saved` outlasts 8:40, and `today` doesn't.
+import json
 import storage
 import widgets/toasts
 import ./rules/clock
@@ -24,7 +25,13 @@ data Today {
   discoveries: List<Discovery> = [],
 }
 
-live saved = storage.slot("butter-side-up", Memory {}, on.outside_change: end_undo_if_changed())
+const save_key = "butter-side-up"
+
+live saved = storage.slot(save_key, Memory {}, on.outside_change: end_undo_if_changed())
+live other_tabs = storage.watch(save_key, on.outside_change: catch_up())
+
+// What was stored when this tab last looked or saved.
+var seen_text: Text? = none
 var is_damage_announced = false
 var today = Today {}
 
@@ -257,13 +264,43 @@ fn take_notes(index: Int) -> Bool {
 // A change sets aside any text that can't be read. So look first, since a tab that was frozen
 // won't have heard of it.
 fn change_save<R: Owned, E>(make_change: pure fn(edit Memory) -> R fails E) -> R fails E {
-  @saved.read_again()
+  catch_up()
   announce_damage()
   answer = @saved.change(make_change)
+  @seen_text = Storage.get(:local, save_key)
   if not @saved.is_unreadable { @is_damage_announced = false }
   end_undo_if_changed()
   answer
 }
+
+// Deals with whatever else has changed the save. A slot whose save has failed doesn't follow such a
+// change, and saves nothing more until it's `set`.
+fn catch_up() {
+  @saved.read_again()
+  stored = Storage.get(:local, save_key)
+  if stored == @seen_text { return }
+
+  if @saved.has_failed {
+    if stored is some(text) and json.try_decode<Memory>(text) is some(theirs) {
+      give_way_to(theirs)
+    } else if stored is none {
+      @saved.set(@saved.value)
+    }
+  }
+
+  @seen_text = Storage.get(:local, save_key)
+}
+
+fn give_way_to(theirs: Memory) {
+  if theirs != @saved.value {
+    warn("Another tab has saved its game, so this tab’s unsaved changes were lost.")
+  }
+
+  @saved.set(theirs)
+  end_undo_if_changed()
+}
+
+fn warn(text: Str) { toasts.show(text, kind: :warning, duration: 0s) }
 
 fn announce_damage() {
   if @saved.is_unreadable and not @is_damage_announced {
@@ -274,11 +311,7 @@ fn announce_damage() {
       "the game in this tab takes its place"
     }
 
-    toasts.show(
-      "Your saved game couldn’t be read, so {outcome}. The old text is kept in this browser.",
-      kind: :warning,
-      duration: 0s,
-    )
+    warn("Your saved game couldn’t be read, so {outcome}. The old text is kept in this browser.")
   }
 
   @is_damage_announced = @saved.is_unreadable

@@ -50,6 +50,18 @@ test "today's steps stay when unsaved changes are lost, and a routine that's und
   expect one.is_visible("Take a bow") and other.is_visible("Your winning morning")
 }
 
+test "a tab that couldn't save stores its game if room is made by removing the save" {
+  tab = open_with_four_routines()
+  tab.set_storage_full(true)
+  rename(tab, "Shoe", "Boot")
+  tab.set_storage_full(false)
+  tab.store(:local, save_key, none, is_heard: each(true, false))
+  rename(tab, "Door", "Hatch")
+  expect not tab.is_visible(changes_lost)
+  tab.reload()
+  expect rows(tab) == ["Boot", "Hatch", "Ladder", "Parcel"]
+}
+
 // What README.md's rules say a tab and the browser hold, as the names of the routines.
 data Model {
   shown: List<Text> = [],
