@@ -9,6 +9,8 @@ import ./player { choose, open_game, open_with_four_routines, rename, rows, time
 with test_tabs
 
 const save_key = "butter-side-up"
+const takes_place = "Your saved game couldn’t be read, so the game in this tab takes its place. The old text is kept in this browser."
+const not_replaced = "Your saved game couldn’t be read, and the game in this tab couldn’t be stored in its place, so a reload may lose it. The old text is kept in this browser."
 const changes_lost = "Another tab has saved its game, so this tab’s unsaved changes were lost."
 
 test "a tab that couldn't save gives way to another tab's save, says so, and saves again" {
@@ -60,6 +62,59 @@ test "a tab that couldn't save stores its game if room is made by removing the s
   expect not tab.is_visible(changes_lost)
   tab.reload()
   expect rows(tab) == ["Boot", "Hatch", "Ladder", "Parcel"]
+}
+
+// Returns the text that's left.
+fn cut_save_short(tab: BrowserTab) -> Text {
+  cut = (tab.stored(:local, save_key) else panic("there's a save")).first_bytes(90)
+  tab.store(:local, save_key, cut)
+  cut
+}
+
+fn holds(tab: BrowserTab, text: Str) -> Bool {
+  tab.stored_keys(:local).any(name => tab.stored(:local, name) == text)
+}
+
+fn expect_whole_game(tab: BrowserTab) {
+  expect tab.is_visible("Notebook · 17 of 17") and rows(tab) == ["Shoe", "Door", "Ladder", "Parcel"]
+}
+
+test "a game that's said to take a damaged save's place is there after a reload, or in a new tab" {
+  set_time_limit(120s)
+  tab = open_with_four_routines()
+  cut = cut_save_short(tab)
+  expect tab.is_visible(takes_place)
+  if each(true, false) {
+    tab.reload()
+  } else {
+    tab.click("Make tea")
+    other = open_game()
+    other.click("Skip to 8:40")
+    expect_whole_game(other)
+  }
+
+  expect_whole_game(tab)
+  expect holds(tab, cut)
+}
+
+test "a game that there's no room for isn't said to take a damaged save's place" {
+  tab = open_with_four_routines()
+  tab.set_storage_full(true)
+  cut = cut_save_short(tab)
+  expect tab.is_visible(not_replaced) and not tab.is_visible(takes_place) and holds(tab, cut)
+
+  tab.set_storage_full(false)
+  tab.click("Make tea")
+  tab.reload()
+  expect_whole_game(tab)
+  expect holds(tab, cut)
+}
+
+test "with two tabs open, a damaged save is replaced, and both keep the game" {
+  (one, other) = (open_with_four_routines(), open_game())
+  cut = cut_save_short(one)
+  expect [one, other].any(tab => tab.is_visible(takes_place)) and holds(one, cut)
+  for tab in [one, other, open_game()] { expect_whole_game(tab) }
 }
 
 // What README.md's rules say a tab and the browser hold, as the names of the routines.
