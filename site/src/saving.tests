@@ -66,7 +66,7 @@ test "a tab that couldn't save stores its game if room is made by removing the s
 
 // Returns the text that's left.
 fn cut_save_short(tab: BrowserTab) -> Text {
-  cut = (tab.stored(:local, save_key) else panic("there's a save")).first_bytes(90)
+  cut = stored_text(tab).first_bytes(90)
   tab.store(:local, save_key, cut)
   cut
 }
@@ -120,32 +120,47 @@ test "with two tabs open, a damaged save is replaced, and both keep the game" {
 // What README.md's rules say a tab and the browser hold, as the names of the routines.
 data Model {
   shown: List<Text> = [],
-  stored: List<Text> = [],
+  stored: Stored = :game([]),
+  set_aside: List<Text> = [],
   is_full: Bool = false,
   has_unsaved: Bool = false,
   has_missed_a_write: Bool = false,
-  losses: Int = 0,
+  notices: List<Text> = [],
 }
+
+type Stored = game(List<Text>) | damaged(Text)
 
 fn Model.look(edit self) {
   if not @has_missed_a_write { return }
   @has_missed_a_write = false
-  if @has_unsaved { @losses += 1 }
-  @has_unsaved = false
-  @shown = @stored
+  if @stored is :game(theirs) {
+    if @has_unsaved { @notices.push(changes_lost) }
+    @has_unsaved = false
+    @shown = theirs
+  } else {
+    @save()
+    @notices.push(if @has_unsaved { not_replaced } else { takes_place })
+  }
 }
 
 fn Model.save(edit self) {
   @has_unsaved = @is_full
-  if not @is_full { @stored = @shown }
+  if @is_full { return }
+  if @stored is :damaged(text) { @set_aside.push(text) }
+  @stored = :game(@shown)
 }
 
-fn stored_game(tab: BrowserTab) -> Memory? {
-  json.try_decode<Memory>(try tab.stored(:local, save_key))
+fn stored_text(tab: BrowserTab) -> Text {
+  tab.stored(:local, save_key) else panic("there's a save")
+}
+
+fn what_is_stored(tab: BrowserTab) -> Stored {
+  game = json.try_decode<Memory>(stored_text(tab)) else return :damaged(stored_text(tab))
+  :game(game.playbook.routines.map(routine => routine.name))
 }
 
 // Something happens to the save, and then the player may save a routine, with or without room.
-type Meddling = nothing | other_tab_saves
+type Meddling = nothing | other_tab_saves | damage
 data Round { meddling: Meddling, is_heard: Bool, is_full: Bool, saves: Bool }
 
 // A page is slow to test, so this draws a few long sessions in place of hundreds of short ones.
@@ -168,18 +183,22 @@ test "whatever happens to the save, a tab with room saves, and nothing is lost w
   for i, round in rounds {
     tab.set_storage_full(round.is_full)
     model.is_full = round.is_full
-    match round.meddling {
-      :nothing => {}
-      :other_tab_saves => {
-        var theirs = stored_game(tab) else panic("there's a save")
-        theirs.playbook.save("Theirs {i}", scripts.played([:act(:make_tea)]), 10, 10)
-        tab.store(:local, save_key, json.encode(theirs), is_heard: round.is_heard)
-        model.stored.push("Theirs {i}")
-        model.has_missed_a_write = true
+    if round.meddling != :nothing {
+      // A tab that opens on a damaged save begins a new game.
+      var theirs = json.try_decode<Memory>(stored_text(tab)) else Memory {}
+      theirs.playbook.save("Theirs {i}", scripts.played([:act(:make_tea)]), 10, 10)
+      text = if round.meddling == :damage { "Damage {i}" } else { json.encode(theirs) }
+      tab.store(:local, save_key, text, is_heard: round.is_heard)
+      model.stored = if round.meddling == :damage {
+        :damaged(text)
+      } else {
+        :game(theirs.playbook.routines.map(routine => routine.name))
       }
+
+      model.has_missed_a_write = true
+      if round.is_heard { model.look() }
     }
 
-    if round.meddling != :nothing and round.is_heard { model.look() }
     if round.saves {
       tab.click("Save a routine")
       tab.type("Name", "Mine {i}")
@@ -192,7 +211,7 @@ test "whatever happens to the save, a tab with room saves, and nothing is lost w
     }
 
     expect rows(tab) == model.shown
-    expect stored_game(tab)?.playbook.routines.map(it => it.name) == model.stored
-    expect tab.count(css(".toast"), showing: changes_lost) == model.losses
+    expect what_is_stored(tab) == model.stored and model.set_aside.all(text => holds(tab, text))
+    expect tab.texts(css(".toast[data-kind=warning]")) == model.notices.map(text => "{text} ×")
   }
 }
