@@ -235,16 +235,20 @@ If the browser won't store a routine, an edit, an edit's *Undo* or what *Do it n
 says that it couldn't be saved. That tab still has it, and it's stored with the next save that works,
 unless another tab saves first (see "Limits").
 
-A save that can't be read isn't repaired. A new game begins, and a notice says so until it's
-dismissed. If the save is damaged while the page is open, that tab's game takes its place, and the
-notice says that instead. The old text stays where it is until the next save, which moves it to
+A save that can't be read isn't repaired, and a notice says so until it's dismissed. If the page opens
+on one, a new game begins. If the save is damaged while the page is open, that tab's game is stored in
+its place at once. If there's no room for it, the notice says that instead, and the game counts as a
+change that couldn't be stored. The old text stays where it is until a save works, which moves it to
 `butter-side-up.unread`, with a number after that if the name is taken. A reload shows the notice
 again only until then.
 
-**Checked by the compiler:** every save goes through one function.
+**Checked by the compiler:** only two functions write to storage. One makes this tab's changes, and
+the other deals with a change from outside.
 
-**Only tested:** that this function looks for damage first, all of these notices, and that the old
-text is kept. REVIEWS.md has three known bugs in which the rules of this section don't hold.
+**Only tested:** that the first calls the second before each change, all of these notices, and that
+the old text is kept. One test draws sessions of full storage, damage and another tab's saves, heard or
+missed, and compares the page and the save with a plain model. REVIEWS.md's bug 3 is a known case in
+which the rules of this section don't hold.
 
 ### The puzzle
 

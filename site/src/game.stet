@@ -32,7 +32,6 @@ live other_tabs = storage.watch(save_key, on.outside_change: catch_up())
 
 // What was stored when this tab last looked or saved.
 var seen_text: Text? = none
-var is_damage_announced = false
 var today = Today {}
 
 // This tab's latest edit, for as long as it can be undone.
@@ -265,10 +264,8 @@ fn take_notes(index: Int) -> Bool {
 // won't have heard of it.
 fn change_save<R: Owned, E>(make_change: pure fn(edit Memory) -> R fails E) -> R fails E {
   catch_up()
-  announce_damage()
   answer = @saved.change(make_change)
   @seen_text = Storage.get(:local, save_key)
-  if not @saved.is_unreadable { @is_damage_announced = false }
   end_undo_if_changed()
   answer
 }
@@ -280,11 +277,11 @@ fn catch_up() {
   stored = Storage.get(:local, save_key)
   if stored == @seen_text { return }
 
-  if @saved.has_failed {
-    if stored is some(text) and json.try_decode<Memory>(text) is some(theirs) {
-      give_way_to(theirs)
-    } else if stored is none {
-      @saved.set(@saved.value)
+  if @saved.has_failed or @saved.is_unreadable {
+    match stored {
+      some(text) if json.try_decode<Memory>(text) is some(theirs) => give_way_to(theirs)
+      some(_) => replace_damaged_save()
+      none => @saved.set(@saved.value)
     }
   }
 
@@ -300,28 +297,29 @@ fn give_way_to(theirs: Memory) {
   end_undo_if_changed()
 }
 
-fn warn(text: Str) { toasts.show(text, kind: :warning, duration: 0s) }
-
-fn announce_damage() {
-  if @saved.is_unreadable and not @is_damage_announced {
-    // A tab that's already open keeps the game that it has.
-    outcome = if @is_new_player {
-      "a new one has begun"
-    } else {
-      "the game in this tab takes its place"
-    }
-
-    warn("Your saved game couldn’t be read, so {outcome}. The old text is kept in this browser.")
+fn replace_damaged_save() {
+  // A tab that has nothing to store leaves the place to one that may have.
+  if not @is_new_player or @saved.has_failed {
+    // A slot doesn't write a value that it already has, so make a change that no player can see.
+    var replacement = copy @saved.value
+    replacement.playbook.skip_id()
+    @saved.set(replacement)
   }
 
-  @is_damage_announced = @saved.is_unreadable
+  outcome = if @is_new_player {
+    "so a new one has begun"
+  } else if @saved.has_failed {
+    "and the game in this tab couldn’t be stored in its place, so a reload may lose it"
+  } else {
+    "so the game in this tab takes its place"
+  }
+
+  warn("Your saved game couldn’t be read, {outcome}. The old text is kept in this browser.")
 }
 
-task watch_for_damage {
-  restart on @saved.is_unreadable
+fn warn(text: Str) { toasts.show(text, kind: :warning, duration: 0s) }
 
-  announce_damage()
-}
+task look_on_opening { catch_up() }
 
 task run_clock {
   run while @is_running

@@ -212,6 +212,7 @@ test "whatever happens to the save, a tab with room saves, and nothing is lost w
 
     expect rows(tab) == model.shown
     expect what_is_stored(tab) == model.stored and model.set_aside.all(text => holds(tab, text))
-    expect tab.texts(css(".toast[data-kind=warning]")) == model.notices.map(text => "{text} ×")
+    expect tab.texts(css(".toast[data-kind=warning]")).reversed()
+      == model.notices.map(text => "{text} ×")
   }
 }

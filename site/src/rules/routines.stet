@@ -64,6 +64,12 @@ pub fn Playbook.name_of(self, routine: Routine) -> Text {
 
 pub fn Playbook.unused_id(self) -> Int { @next_id }
 
+pub fn Playbook.skip_id(edit self) {
+  claim @routines == old @routines and self != old self
+
+  @next_id += 1
+}
+
 // Saves a stretch of the morning, and places it at the minutes when it worked.
 pub fn Playbook.save(edit self, name: Str, lived: Morning, first: Int, last: Int) {
   require clock.waking <= first <= last < lived.now().minute
