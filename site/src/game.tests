@@ -56,6 +56,7 @@ test "every kind of damage is announced, even if there's no room to save" {
     sound_save().first_bytes(90),
     sound_save().replace("dog_jogs", "cat_jogs"),
     sound_save().replace(`"id":2`, `"id":1`),
+    sound_save().replace("routines", "routinez"),
   )
   tab = open_with_save(text)
   tab.set_storage_full(true)
