@@ -66,6 +66,32 @@ test "every kind of damage is announced, even if there's no room to save" {
   expect tab.stored_keys(:local).any(name => tab.stored(:local, name) == text)
 }
 
+test "whichever field's name is damaged, an open tab keeps the whole game" {
+  set_time_limit(120s)
+  tab = open_with_save(sound_save())
+  tab.click("Skip to 8:40")
+  text = tab.stored(:local, "butter-side-up") else panic("there's a save")
+  game = tab.texts(css(".top, [role=tablist], .lanes"))
+  parts = text.split_text(`":`).list()
+  names = Set.of(parts[..parts.size - 1].filter_map(part => part.cut_last('"').1))
+  expect names.has("routines")
+  for name in names {
+    tab.store(:local, "butter-side-up", text.replace("\"{name}\":", "\"{name}z\":"))
+    expect tab.texts(css(".top, [role=tablist], .lanes")) == game
+
+    // A routine with no tick in the save is ticked, so that one name can go without a loss.
+    if name != "is_placed" {
+      expect tab.has_text(css(".toast"), "couldn’t be read")
+      tab.click("Dismiss")
+    }
+  }
+}
+
+test "a save with a field to spare still opens, since a later version may have written it" {
+  tab = open_with_save(sound_save().replace(`"routines"`, `"later":1,"routines"`))
+  expect tab.count(css(".toast")) == 0 and player.rows(tab) == ["Chore 14", "Chore 28"]
+}
+
 test "whatever sets a save aside in the middle of a game says so, each time" {
   set_time_limit(120s)
   is_heard = each(true, false)  // A tab that's frozen misses another's write.
