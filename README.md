@@ -97,6 +97,7 @@ now that rule is kept, as "Doing a routine now" says.
 - Two games aren't merged. If another tab saves while this one has changes that it couldn't store,
   the stored game wins. This tab shows it, says that its unsaved changes were lost, and saves as usual
   from then on. Today's steps stay.
+- Damage that leaves a possible game, such as one digit changed for another, isn't noticed.
 
 ## The rules that it keeps
 
@@ -247,8 +248,7 @@ the other deals with a change from outside.
 
 **Only tested:** that the first calls the second before each change, all of these notices, and that
 the old text is kept. One test draws sessions of full storage, damage and another tab's saves, heard or
-missed, and compares the page and the save with a plain model. REVIEWS.md's bug 3 is a known case in
-which the rules of this section don't hold.
+missed, and compares the page and the save with a plain model.
 
 ### The puzzle
 

@@ -1,5 +1,4 @@
 // The page's state, in two parts: `saved` outlasts 8:40, and `today` doesn't.
-import json
 import storage
 import widgets/toasts
 import ./rules/clock
@@ -27,7 +26,13 @@ data Today {
 
 const save_key = "butter-side-up"
 
-live saved = storage.slot(save_key, Memory {}, on.outside_change: end_undo_if_changed())
+live saved = storage.slot(
+  save_key,
+  Memory {},
+  from_text: memory.from_text,
+  on.outside_change: end_undo_if_changed(),
+)
+
 live other_tabs = storage.watch(save_key, on.outside_change: catch_up())
 
 // What was stored when this tab last looked or saved.
@@ -279,7 +284,7 @@ fn catch_up() {
 
   if @saved.has_failed or @saved.is_unreadable {
     match stored {
-      some(text) if json.try_decode<Memory>(text) is some(theirs) => give_way_to(theirs)
+      some(text) if memory.from_text(text) is some(theirs) => give_way_to(theirs)
       some(_) => replace_damaged_save()
       none => @saved.set(@saved.value)
     }

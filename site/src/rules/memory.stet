@@ -22,6 +22,18 @@ pub data Knowledge {
 pub data Memory { knowledge: Knowledge = Knowledge {}, playbook: Playbook = Playbook() }
 Memory is Json
 
+// These have defaults, so if one's name were damaged, what it holds would be dropped unnoticed.
+const field_names: List<Text> = [
+  "knowledge", "clues", "sightings", "tuesdays_lived", "winning_steps", "playbook", "routines",
+  "next_id",
+]
+
+// An unknown field may be from a later version. It's taken for damage only if another is missing.
+pub fn from_text(text: Str) -> Memory? {
+  if field_names.all(name => text.contains("\"{name}\":")) { return json.try_decode<Memory>(text) }
+  json.decode_strict<Memory>(text) catch _ { return none }
+}
+
 pub fn Memory.is_blank(self) -> Bool {
   @knowledge == Knowledge {} and @playbook.routines.is_empty()
 }
