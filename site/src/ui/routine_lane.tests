@@ -1,5 +1,5 @@
 import test_tabs { BrowserTab, css }
-import ../player { choose, open_with_routines }
+import ../player { block, choose, open_with_four_routines, open_with_routines, rework, rows }
 
 with test_tabs
 
@@ -156,4 +156,33 @@ test "a routine that has begun isn't said to wait, and a warning comes before wa
   expect tab.texts(css(".remark:not(.calm)")) == ["You took over.", "Overlaps “Rolls”."]
   tab.click("Run Rolls")
   expect tab.texts(css(".remark")) == ["You took over.", waits]
+}
+
+fn save_in(tab: BrowserTab) -> Text? { tab.stored(:local, "butter-side-up") }
+
+// Opens a tab on the four routines, and then stores what those clicks make of them elsewhere.
+fn open_before(browser: Str, their_clicks: [Str], is_heard: Bool) -> BrowserTab {
+  other = open_with_four_routines()
+  before = save_in(other)
+  for target in their_clicks { other.click(target) }
+
+  after = save_in(other)
+  other.close()
+  tab = test_tabs.open_blank_tab(browser: browser)
+  tab.store(:local, "butter-side-up", before)
+  tab.visit("/")
+  tab.store(:local, "butter-side-up", after, is_heard: is_heard)
+  tab
+}
+
+const trim_shoe: List<Text> = ["Edit Shoe", "8:16 Swap a roll for the shoe", "Trim all after"]
+
+test "Undo brings a routine back as it was when it was forgotten, in a tab that had missed a trim" {
+  tab = open_before("behind", trim_shoe, false)
+  expect block(tab, "Shoe") == "5 from 8:14"
+  for target in ["Forget Shoe", "Undo"] { tab.click(target) }
+
+  expect rows(tab)[0] == "Shoe" and block(tab, "Shoe") == "3 from 8:14"
+  tab.reload()
+  expect rows(tab)[0] == "Shoe" and block(tab, "Shoe") == "3 from 8:14"
 }
