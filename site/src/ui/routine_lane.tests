@@ -186,3 +186,44 @@ test "Undo brings a routine back as it was when it was forgotten, in a tab that 
   tab.reload()
   expect rows(tab)[0] == "Shoe" and block(tab, "Shoe") == "3 from 8:14"
 }
+
+test "whatever is done in a routine's row, a tab that missed a change saves what one that heard it does" {
+  set_time_limit(120s)
+  theirs: List<Text> = each(
+    trim_shoe,
+    ["Start Shoe later", "Start Shoe later", "Run Shoe"],
+    ["Edit Shoe", "Join to the next"],
+  )
+  presses: List<Text> = each(
+    ["Forget Shoe", "Undo"],
+    ["Start Shoe earlier"],
+    ["Start Shoe later"],
+    ["Start of Shoe"],
+    ["left"],
+    ["right"],
+    ["Do it now: Shoe"],
+  )
+  var saves = List<Text?>()
+  for is_heard in [true, false] {
+    tab = open_before("heard: {is_heard}", theirs, is_heard)
+    for press in presses {
+      if press is "left" | "right" {
+        tab.press_in("Start of Shoe", press)
+      } else {
+        tab.click(press)
+      }
+    }
+
+    saves.push(save_in(tab))
+    tab.close()
+  }
+
+  expect saves[0] == saves[1]
+}
+
+test "forgetting a routine that another tab has already forgotten offers no Undo" {
+  tab = open_before("behind", ["Forget Shoe"], false)
+  tab.click("Forget Shoe")
+  expect tab.is_visible("Another tab has just removed that routine.") and not tab.is_visible("Undo")
+  expect rows(tab) == ["Door", "Ladder", "Parcel"]
+}
