@@ -40,6 +40,9 @@ A deed's time, in the notebook as in the diary, is what the clock showed when yo
 notebook and the routines are kept in the browser. Starting afresh, from the help, forgets them, and
 ends every offer to *Undo* in that tab.
 
+A tab that had missed another's change goes by the routine as it now is. *Undo* after forgetting it
+brings that one back, and its arrows count from that start.
+
 ### Doing a routine now
 
 The new start allows for the walk from where you are, and for nothing else, so a step that's going to
@@ -150,7 +153,7 @@ if the new start falls within it, the explanation is "It was already running."
 **Proved, about the timeline:**
 - A saved routine holds exactly the stretch that was chosen, at the minutes when it was done.
 - Moving or unticking one changes only its start or its tick. Forgetting removes only that one, and
-  undoing that puts it back as it was, in its old row.
+  hands it over as it was saved. Restoring a routine puts it back in its old row.
 - No two routines share an id, and no edit frees an old id for a new routine.
 - The running order has just the ticked routines, with the sooner first, or the higher row in a tie.
 
@@ -179,8 +182,8 @@ order and below the next one. A save that fails is treated as unreadable.
 
 **Only tested:** that the page gives the clock every ticked routine, that starting afresh keeps old
 ids out of use, when the clock pauses, which rooms are disabled, the explanations' words and when
-they show, the timeline's remarks, how long *Undo* is offered, and play in two tabs. Each kind of
-refusal is read in a test that gets there by a player's steps.
+they show, the timeline's remarks, how long *Undo* is offered, that it restores what forgetting
+handed over, and play in two tabs. Each kind of refusal is read in a test that gets there by a player's steps.
 
 ### An edit changes just what it says, and never the past
 

@@ -19,9 +19,9 @@ import ./ui/timeline { Timeline }
 // What outlasts a Tuesday changes only when you learn, edit a routine, or agree to start afresh.
 // Catching up stores only a game that this tab or another already had.
 claim never uses Storage.set except [
-  game.take_notes, game.save_routine, game.move_routine, game.place_routine, game.forget_routine,
-  game.restore_routine, game.edit_routine, game.undo_edit, game.do_now, game.forget_everything,
-  game.catch_up,
+  game.take_notes, game.save_routine, game.move_routine, game.nudge_routine, game.place_routine,
+  game.forget_routine, game.restore_routine, game.edit_routine, game.undo_edit, game.do_now,
+  game.forget_everything, game.catch_up,
 ]
 
 claim before game.forget_everything() { dialog.confirm returned true }

@@ -155,6 +155,14 @@ pub fn move_routine(id: Int, start: Int) {
   if @today.day.running?.id != id { change_save(it => it.playbook.move(id, start)) }
 }
 
+// This counts from the saved start, which another tab may have changed.
+pub fn nudge_routine(id: Int, minutes: Int) {
+  if @today.day.running?.id == id { return }
+  change_save(it => {
+    if it.playbook.find(id) is some(routine) { it.playbook.move(id, routine.start + minutes) }
+  })
+}
+
 pub fn place_routine(id: Int, is_placed: Bool) {
   change_save(it => it.playbook.set_placed(id, is_placed))
 }
@@ -181,7 +189,7 @@ pub fn do_now(id: Int) -> Departure {
   Departure { is_stored, ahead: if next == routine { none } else { next } }
 }
 
-pub fn forget_routine(id: Int) { change_save(it => it.playbook.forget(id)) }
+pub fn forget_routine(id: Int) -> Routine? { change_save(it => it.playbook.forget(id)) }
 
 pub fn restore_routine(routine: Routine) { change_save(it => it.playbook.restore(routine)) }
 

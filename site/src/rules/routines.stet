@@ -110,12 +110,19 @@ pub fn Playbook.set_placed(edit self, id: Int, is_placed: Bool) {
   }
 }
 
-pub fn Playbook.forget(edit self, id: Int) {
+// Returns the routine as it was here, which is what to restore.
+pub fn Playbook.forget(edit self, id: Int) -> ignorable Routine? {
+  claim every routine: Routine {
+    (result == routine) == (old @routines.has(routine) and routine.id == id)
+  }
+
   claim every routine: Routine {
     @routines.has(routine) == (old @routines.has(routine) and routine.id != id)
   }
 
+  forgotten = @find(id)
   @routines.retain(routine => routine.id != id)
+  forgotten
 }
 
 pub fn Playbook.forget_all(edit self) { @routines.clear() }

@@ -35,7 +35,10 @@ pub view Block(routine: Routine, edit drag: Drag?) {
   }
 
   fn let_go() {
-    if @drag is some(held) { game.move_routine(routine.id, held.start) }
+    if @drag is some(held) and held.start != routine.start {
+      game.move_routine(routine.id, held.start)
+    }
+
     @drag = none
   }
 
@@ -56,8 +59,8 @@ pub view Block(routine: Routine, edit drag: Drag?) {
     on.pointerup={let_go()}
     on.pointercancel={@drag = none}
     on.keydown.escape={@drag = none}
-    on.keydown.left.prevent={game.move_routine(routine.id, routine.start - 1)}
-    on.keydown.right.prevent={game.move_routine(routine.id, routine.start + 1)}
+    on.keydown.left.prevent={game.nudge_routine(routine.id, -1)}
+    on.keydown.right.prevent={game.nudge_routine(routine.id, 1)}
   >
     for i, step in routine.steps key i {
       <StepCell

@@ -3,16 +3,18 @@ import icons { Icon }
 import widgets/toasts
 import ../game
 import ../rules/clock
+import ../rules/right_away { Refusal }
 import ../rules/routines { Routine }
 import ./block { Block, Drag }
 import ./editor { EditButton }
 import ./once_button { OnceButton }
 import ./track { Span, Track }
 
-action forget(routine: Routine) {
+action forget(id: Int) {
   overlap if running
 
-  game.forget_routine(routine.id)
+  routine = game.forget_routine(id) else return toasts.show(Refusal.gone.explain(), kind: :warning)
+
   if await toasts.show_with_button("Forgot “{routine.name}”.", "Undo") {
     game.restore_routine(routine)
   }
@@ -90,20 +92,20 @@ view RoutineTools(routine: Routine) {
       label="Start {routine.name} earlier"
       symbol={icons.chevron_left}
       disabled={@is_locked}
-      on.click={game.move_routine(routine.id, routine.start - 1)}
+      on.click={game.nudge_routine(routine.id, -1)}
     />
     <Tool
       label="Start {routine.name} later"
       symbol={icons.chevron_right}
       disabled={@is_locked}
-      on.click={game.move_routine(routine.id, routine.start + 1)}
+      on.click={game.nudge_routine(routine.id, 1)}
     />
     <EditButton class="ghost" aria-label="Edit {routine.name}" routine={routine}/>
     <Tool
       label="Forget {routine.name}"
       symbol={icons.trash_2}
       disabled={@is_locked}
-      on.click={forget(routine)}
+      on.click={forget(routine.id)}
     />
   </div>
 }
