@@ -36,6 +36,17 @@ fn expect_sense(before: World, turn: Turn) {
   }
 }
 
+// Whoever brings Gus hot tea in the boiler room, and hasn't got the ladder, gets it or is told of a
+// condition that's in the notebook too.
+fn expect_fair_trade(now: World) {
+  if now.you != :boiler_room or Resident.gus.place(now) != now.you { return }
+  if not now.has_hot_tea() or now.ladder == :with_you { return }
+  need = Step { deed: :trade_tea, place: now.you }.first_unmet(now) else return
+  for words in [need.explain(now), clues.note(:gus_loves_tea)] {
+    expect words.contains("only once he has put it away himself")
+  }
+}
+
 // Forgets the times that can no longer make a difference, which leaves far fewer worlds to try.
 fn simplified(take now: World) -> World {
   if not now.has_hot_tea() { now.tea_made_at = none }
@@ -53,6 +64,7 @@ test "every morning makes sense, and every scene and deed is in one of them" {
   for _ in 0..clock.length {
     var next = Set<World>()
     for before in worlds {
+      expect_fair_trade(before)
       for step in possible_steps(before) {
         turn = morning.play_turn(before, step)
         deeds_done.add(step.deed)
