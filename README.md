@@ -261,7 +261,8 @@ missed, and compares the page and the save with a plain model.
 leads to its clue. Each time in the notebook's notes is found by playing, and compared with the words.
 One test tries every step in every world that can be reached, merging those that differ only in
 times that no longer matter. It checks that no person skips a floor, that each scene's star is in
-the building, and that no morning is won with a slam, a startled dog or a hungry pigeon. What the
+the building, that no morning is won with a slam, a startled dog or a hungry pigeon, and that Gus
+refuses hot tea only for the reason in the notebook, or because you have the ladder. What the
 page draws, and how it handles clicks and keys, is only tested. No test listens to the waltz.
 
 ## The code

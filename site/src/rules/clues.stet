@@ -46,7 +46,7 @@ pub table note(clue: Clue) -> Str {
   :pell_is_proud    => "If his clock were wrong at 8:38, Mr Pell would climb up to it, toast and all. He has no ladder."
   :pell_listens     => "Two minutes into Madame’s bath, Mr Pell leaves his kitchen for four minutes to hear her sing."
   :gus_hunts        => "If his ladder has left the lobby, Gus searches the first landing and the kitchen, and takes it back."
-  :gus_loves_tea    => "Once the ladder’s in the boiler room, Gus will lend it for hot tea. Tea stays hot for ten minutes."
+  :gus_loves_tea    => "Gus lends the ladder for hot tea, but only once he has put it away himself, in the boiler room. Tea stays hot for ten minutes."
 }
 
 pub table hint(clue: Clue) -> Str {

@@ -60,7 +60,8 @@ pub fn Need.explain(self, now: World) -> Text {
     :with_resident(resident) => explain_absence(resident, now)
     :without_resident(resident) => "{resident.title} is here, and won’t have it."
     :hands_free => "Your hands are full of ladder."
-    :carrying_ladder | :ladder_here | :ladder_with_gus => explain_ladder(now)
+    :carrying_ladder | :ladder_here => explain_ladder(now)
+    :ladder_with_gus => explain_no_loan(now)
     :ladder_unoccupied => "Mr Pell is standing on the ladder."
     :roll => "You have no sausage roll."
     :hot_tea => match now.tea_made_at {
@@ -86,6 +87,15 @@ pub fn Need.explain(self, now: World) -> Text {
 fn explain_absence(resident: Resident, now: World) -> Text {
   place = resident.place(now) else return "{resident.title} isn’t in the building."
   "{resident.title} isn’t here, but {place.located()}."
+}
+
+fn explain_no_loan(now: World) -> Text {
+  rule = "Gus lends the ladder only once he has put it away himself."
+  match now.ladder {
+    :standing(place) if place == now.you => rule
+    :standing(_) => "{explain_ladder(now)} {rule}"
+    :with_you | :with_gus => explain_ladder(now)
+  }
 }
 
 fn explain_ladder(now: World) -> Text {

@@ -57,7 +57,7 @@ test "Gus wants a mug of tea for each loan, and lends only a ladder that he has"
   brewed: List<Direction> = [:go(:home), :until(30), :act(:make_tea)]
   expect played(brewed + calling + [:act(:trade_tea)]).now().carried() == ["the ladder"]
   expect refusal(with_ladder + [:go(:home), :act(:stand_ladder)] + brewed + calling, :trade_tea)
-    == "The ladder is standing in your flat."
+    == "The ladder is standing in your flat. Gus lends the ladder only once he has put it away himself."
   expect refusal([:act(:make_tea), :go(:boiler_room)], :trade_tea)
     == "Gus isn’t here, but in the lobby."
 }

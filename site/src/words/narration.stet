@@ -11,7 +11,7 @@ table deed_text(deed: Deed) -> Str? {
   :walk or :wait   => none
   :warn_pell       => "“Drop it? I have never dropped anything, and my kitchen clock has never been wrong. If it were, I’d be up the nearest ladder at once, toast and all.”"
   :ask_madame      => "“First the bath, then the post. I am never seen before the bath! Is a boiler by 8:21 so much to ask?”"
-  :ask_gus         => "“Nobody touches that ladder. Once it’s put away, mind, I might look elsewhere for a mug of tea. Hot.”"
+  :ask_gus         => "“Nobody touches that ladder. Once I’ve put it away myself, mind, I might look elsewhere for a mug of tea. Hot.”"
   :ask_baker       => "“Done at 8:14, cinders at 8:17, that’s sausage rolls. But I never could resist a row in the lobby.”"
   :ask_juno        => "“I always feed the Colonel before school, but I’m not allowed on the roof in one shoe. I’ve looked under everything that isn’t a dog.”"
   :pat_dog         => "Biscuit accepts the pat. He smells faintly of shoe. A floorboard creaks, and he very nearly bolts."
