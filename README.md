@@ -57,9 +57,10 @@ It's refused while any routine is partway through its steps, if the routine woul
 if another tab has removed it. A refusal says why, and changes nothing, so a running clock runs on.
 At 8:40 the button is disabled. A tab that had missed another's edit does the routine as it now is.
 
-It calls no other routine off. One that's ticked and due sooner, or at the same minute and in a higher
-row, still comes first, and the page says so. Then you don't set off at once, and the clash plays out
-as if you'd dragged the routine there. To avoid that, untick the other first.
+It calls no other routine off, so it's also refused if another would come first. That's one that's
+ticked, still to begin today, and due sooner, or at the same minute and in a higher row. The refusal
+names it, and says to untick it first. A press that would start before the other goes ahead, even if
+it makes that one late, and so does one that stops where it has just stopped.
 
 ### Editing a routine
 
@@ -85,12 +86,6 @@ doesn't end the offer, but a reload does.
 
 The editor shows what another tab does to its routine, and closes with a notice if that's gone. An
 edit that was aimed at a routine as it no longer is, in a tab that had missed the change, is refused.
-
-## An open question
-
-Should *Do it now* call off a routine that's due first? The ticket says that you set off at once, but
-also that no other routine changes, and the rule is that no step makes you late for the next one. For
-now that rule is kept, as "Doing a routine now" says.
 
 ## Limits
 
