@@ -215,8 +215,9 @@ pair of rooms. These are only tested too:
 **Proved, about the timeline:**
 - It changes only that routine's start and tick. The start is this minute plus the walk there, and no
   other way of walking is quicker.
-- It's refused just when a routine is partway through, or this one is gone or would run past 8:40. A
-  refusal changes no routine.
+- It's refused just when a routine is partway through, this one is gone or would run past 8:40, or
+  another would come first, as "Doing a routine now" says. A refusal changes no routine.
+- If it goes ahead, it's the very next routine to begin, unless it has just stopped at that start.
 
 **Proved, about the morning:**
 - Taking back a take-over changes no lived minute, and drops no other report.
@@ -225,8 +226,8 @@ pair of rooms. These are only tested too:
 - If no other routine is due first, you set off for it or try its first step in this minute.
 
 **Only tested:** that the press as a whole leaves today's steps alone and replaces what was
-unfinished, that a refusal leaves the clock and an unfinished wait as they were, when the clock
-stops, the notices, two tabs, the keyboard and the phone.
+unfinished, that a refusal leaves the clock and an unfinished wait as they were, which routine it
+names, when the clock stops, the notices, two tabs, the keyboard and the phone.
 
 ### Nothing is called saved when it isn't, and no save is set aside without a word
 

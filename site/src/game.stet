@@ -167,11 +167,9 @@ pub fn place_routine(id: Int, is_placed: Bool) {
   change_save(it => it.playbook.set_placed(id, is_placed))
 }
 
-// `ahead` is another routine, which is due first and so keeps you from setting off.
-pub data Departure { is_stored: Bool, ahead: Routine? }
-
-// Fails with a refusal. Otherwise this tab has the new start and tick, even if they aren't stored.
-pub fn do_now(id: Int) -> Departure {
+// Fails with a refusal, or returns whether the browser has stored the new start and tick. This tab
+// has them either way.
+pub fn do_now(id: Int) -> Bool {
   so_far = @today.day
   routine = change_save(it => right_away.schedule(edit it.playbook, id, so_far))
   is_stored = not @saved.has_failed
@@ -179,14 +177,8 @@ pub fn do_now(id: Int) -> Departure {
   @today.errand = Errand {}
 
   // If it has just stopped at this very step, nothing has changed that could let it go on.
-  if stop_of(routine) is not none {
-    pause()
-    return Departure { is_stored, ahead: none }
-  }
-
-  next = @today.day.next_up(@plan)
-  carry_on()
-  Departure { is_stored, ahead: if next == routine { none } else { next } }
+  if stop_of(routine) is none { carry_on() } else { pause() }
+  is_stored
 }
 
 pub fn forget_routine(id: Int) -> Routine? { change_save(it => it.playbook.forget(id)) }

@@ -7,13 +7,15 @@ import ./places { Place }
 import ./routines { Playbook, Routine }
 import ./world { World }
 
-pub type Refusal = under_way(name: Text) | gone | past_landing(name: Text)
+pub type Refusal = under_way(name: Text) | gone | past_landing(name: Text) | behind(other: Routine)
 
 pub fn Refusal.explain(self) -> Text {
   match self {
     :under_way(name) => "“{name}” is partway through its steps. Let it finish, or take over."
     :gone => "Another tab has just removed that routine."
     :past_landing(name) => "There’s no time to finish “{name}” by {clock.time(clock.landing)}."
+    :behind(other) =>
+      "“{other.name}” starts at {clock.time(other.start)} and is in the way, so untick it first."
   }
 }
 
@@ -23,7 +25,9 @@ pub fn schedule(edit book: Playbook, id: Int, today: Day) -> Routine {
   spec you = today.morning.now().you
   claim succeeds
     == (today.running is none and any was in old book.routines {
-      was.id == id and minute + was.minutes_from(you) + was.steps.size <= 40
+      was.id == id
+        and minute + was.minutes_from(you) + was.steps.size <= 40
+        and not is_held_up(old book, today, was, minute + was.minutes_from(you))
     })
 
   claim if fails { identical(book, old book) }
@@ -44,15 +48,58 @@ pub fn schedule(edit book: Playbook, id: Int, today: Day) -> Routine {
   // It's never put behind the clock, where it would wait for next Tuesday.
   claim if succeeds { not today.waits_for_next_tuesday(result) }
 
+  // Unless it has just stopped there, it's the very next routine to begin.
+  claim if succeeds and not has_stopped(today, result) {
+    every other in book.routines {
+      other == result or not is_to_come(today, other) or routines.goes_before(result, other)
+    }
+  }
+
   if today.running is some(other) { fail Refusal.under_way(book.name_of(other)) }
   routine = book.find(id) else fail Refusal.gone
   now = today.morning.now()
   start = now.minute + routine.minutes_from(now.you)
   if start + routine.steps.size > clock.landing { fail Refusal.past_landing(routine.name) }
 
+  moved = Routine { ..routine, start, is_placed: true }
+  if not has_stopped(today, moved) and routine_ahead_of(moved, book, today) is some(other) {
+    fail Refusal.behind(other)
+  }
+
   book.move(id, start)
   book.set_placed(id, true)
-  Routine { ..routine, start, is_placed: true }
+  moved
+}
+
+fn has_stopped(today: Day, routine: Routine) -> Bool {
+  today.report_on(routine) is some(report) and report.is_stop()
+}
+
+fn routine_ahead_of(moved: Routine, book: Playbook, today: Day) -> Routine? {
+  next = try today.next_up(book.plan().filter(other => other.id != moved.id))
+  if (next.start, next.id) < (moved.start, moved.id) { next } else { none }
+}
+
+spec fn is_to_come(today: Day, routine: Routine) -> Bool {
+  routine.is_placed
+    and routine.start >= today.morning.now().minute
+    and today.report_on(routine) is none
+}
+
+// Another routine would come first, if this one had that start.
+spec fn is_held_up(book: Playbook, today: Day, was: Routine, start: Int) -> Bool {
+  has_stopped_there = any report in today.reports {
+    report.routine.id == was.id
+      and report.routine.start == start
+      and report.routine.steps == was.steps
+      and report.outcome is :unmet(_) | :busy_with(_)
+  }
+
+  not has_stopped_there and any other in book.routines {
+    other.id != was.id
+      and is_to_come(today, other)
+      and (other.start < start or (other.start == start and other.id < was.id))
+  }
 }
 
 // The walk that `schedule` allows for is the shortest. It's over just when you're where the first

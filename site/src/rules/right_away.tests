@@ -10,8 +10,8 @@ fn day_after(script: [Direction]) -> Day {
 
 test "a routine is moved to the end of the walk there and ticked, and no other is touched" {
   var book = four_routines()
-  book.set_placed(2, false)
-  book.set_placed(3, false)
+  for id in 1..=3 { book.set_placed(id, false) }
+
   var expected = copy book.routines
   expected[1] = Routine { ..expected[1], start: 15, is_placed: true }
   expect schedule(edit book, 2, day_after([:go(:bakery)])) == expected[1]
@@ -59,7 +59,7 @@ test "a routine may end at 8:40, and no later" {
   expect book.routines == before
 }
 
-test "it's refused from a routine's first step to its last, and not on the way or afterwards" {
+test "it's refused from a routine's first step to its last, and before that if it would come later" {
   (minute, id) = (each(12..=19), each(1, 4))
   var book = four_routines(), today = Day()
   for _ in 10..minute {
@@ -69,6 +69,8 @@ test "it's refused from a routine's first step to its last, and not on the way o
   if 15 <= minute <= 18 {
     expect schedule(edit book, id, today) fails Refusal.under_way("Shoe")
     expect book.routines == four_routines().routines
+  } else if minute < 15 and id == 4 {
+    expect schedule(edit book, id, today) fails Refusal.behind(Routine { name: "Shoe", .. })
   } else {
     expect schedule(edit book, id, today) succeeds
   }
@@ -78,4 +80,20 @@ test "a routine that has gone is refused" {
   var book = four_routines()
   book.forget(2)
   expect schedule(edit book, 2, Day()) fails Refusal.gone
+}
+
+test "in a tie, the higher row goes ahead and the lower is refused" {
+  var book = four_routines()
+  book.move(2, 12)
+  expect schedule(edit book, 4, Day()) fails Refusal.behind(Routine { name: "Door", start: 12, .. })
+  expect schedule(edit book, 1, Day()).start == 12
+}
+
+test "a routine that has just stopped at this step isn't refused, though a higher row is due" {
+  var book = four_routines(), today = day_after([:go(:roof)])
+  _ = schedule(edit book, 2, today)
+  today.advance(book.plan(), Step { deed: :wait, place: :roof })
+  expect today.first_stop()?.routine.name == "Door"
+  book.move(1, 11)
+  expect schedule(edit book, 2, today).start == 11
 }

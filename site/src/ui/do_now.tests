@@ -198,7 +198,7 @@ test "a routine that has just stopped at its first step stops there still, and n
   expect tab.texts(css(".why")) == ["The rolls won’t be ready until 8:14."]
 }
 
-const shoe_is_first = "“Shoe” starts at 8:14, so it comes first."
+const shoe_is_first = "“Shoe” starts at 8:14 and is in the way, so untick it first."
 
 test "on the way to one routine, you turn round for another that can start sooner" {
   tab = open_with_four_routines()
@@ -209,33 +209,46 @@ test "on the way to one routine, you turn round for another that can start soone
   expect starts(tab) == ["8:14", "8:13", "8:28", "8:37"] and ticked(tab) == all_four
 }
 
-test "a routine that's due sooner, or as soon and in a higher row, comes first, and that's said" {
+test "it's refused if another is due sooner, or as soon and in a higher row, and the win is kept" {
   set_time_limit(120s)
-  (minute, start) = each((12, "8:14"), (13, "8:14"), (14, "8:15"))
+  (minute, name) = each((12, "Parcel"), (13, "Parcel"), (14, "Parcel"), (13, "Door"))
   tab = open_with_four_routines()
   choose(tab, "Wait until 8:{minute}")
-  tab.click("Do it now: Parcel")
-  expect notices(tab) == [shoe_is_first] and starts(tab) == ["8:14", "8:24", "8:28", start]
-  player.wait_for_stop(tab)
-  expect tab.is_visible("“Parcel” stopped at {start}")
-  expect tab.texts(css(".why")) == ["You were busy with “Shoe”."]
-  choose(tab, "Carry on")
-  expect block(tab, "Shoe") == "5 from 8:14, 5 done"
+  expect refusal(tab, name) == [shoe_is_first]
+  test_tabs.wait(1m)
+  expect time(tab) == "8:{minute}" and starts(tab) == ["8:14", "8:24", "8:28", "8:37"]
+  skip_to_win(tab)
+}
+
+test "after one press is refused, another that would start sooner goes ahead" {
+  tab = open_with_four_routines()
+  choose(tab, "Wait until 8:12")
+  expect refusal(tab, "Parcel") == [shoe_is_first]
+  do_now(tab, "Door")
+  expect starts(tab) == ["8:14", "8:13", "8:28", "8:37"] and time(tab) == "8:13"
+  expect tab.texts(css(".why")) == ["The roof door isn’t open."]
+}
+
+test "a routine that's in the way no longer is once it's unticked, or you've taken over" {
+  set_time_limit(120s)
+  tab = open_with_four_routines()
+  choose(tab, "Wait until 8:13")
+  expect refusal(tab, "Door") == [shoe_is_first]
+  for target in ["Dismiss", each("Run Shoe", "Take over"), "Do it now: Door"] { tab.click(target) }
+
+  expect starts(tab) == ["8:14", "8:15", "8:28", "8:37"] and notices(tab) == []
+  expect steps_from(tab, 13) == ["8:13 Walk to the top landing"]
 }
 
 test "it doesn't walk you away from a sooner routine that you're waiting for, unless that's unticked" {
   set_time_limit(120s)
-  is_unticked = each(false, true)
   tab = open_with_four_routines()
   choose(tab, "Go to the bakery")
-  if is_unticked { tab.click("Run Shoe") }
-  tab.click("Do it now: Door")
+  expect refusal(tab, "Door") == [shoe_is_first]
+  for target in ["Dismiss", "Run Shoe", "Do it now: Door"] { tab.click(target) }
+
   expect starts(tab) == ["8:14", "8:15", "8:28", "8:37"]
-  if is_unticked {
-    expect notices(tab) == [] and steps_from(tab, 12) == ["8:12 Walk to the first landing"]
-  } else {
-    expect notices(tab) == [shoe_is_first] and steps_from(tab, 12) == ["8:12 Wait in the bakery"]
-  }
+  expect notices(tab) == [] and steps_from(tab, 12) == ["8:12 Walk to the first landing"]
 }
 
 test "a double click does a routine once" {

@@ -24,18 +24,11 @@ action forget(id: Int) {
 pub fn end_undo_offers() { forget.stop() }
 
 fn do_now(routine: Routine) {
-  departure = game.do_now(routine.id) catch refusal {
+  is_stored = game.do_now(routine.id) catch refusal {
     return toasts.show(refusal.explain(), kind: :warning)
   }
 
-  if departure.ahead is some(other) {
-    toasts.show(
-      "“{other.name}” starts at {clock.time(other.start)}, so it comes first.",
-      kind: :warning,
-    )
-  }
-
-  if not departure.is_stored {
+  if not is_stored {
     toasts.show("The change couldn’t be saved, so a reload may lose it.", kind: :error)
   }
 }
