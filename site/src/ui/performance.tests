@@ -44,3 +44,15 @@ test "the performance can be seen on a later Tuesday, which waits meanwhile" {
   tab.click("Leave")
   expect time(tab) == "8:11" and tab.is_visible("Tuesday no. 10")
 }
+
+test "a bow retells the morning that was just won, even if that win has been lost from the save" {
+  set_time_limit(120s)
+  (one, other) = (player.open_with_four_routines(), player.open_game())
+  one.set_storage_full(true)
+  one.click("Skip to 8:40")
+  one.set_storage_full(false)
+  other.click("Run Parcel")
+  for target in ["Take a bow", "Skip to the toast"] { one.click(target) }
+
+  expect one.is_visible("Encore")
+}
