@@ -56,3 +56,23 @@ test "a bow retells the morning that was just won, even if that win has been los
 
   expect one.is_visible("Encore")
 }
+
+test "whatever another tab does after a win, the bow tells the same morning" {
+  set_time_limit(180s)
+  one = player.open_with_four_routines()
+  one.click("Skip to 8:40")
+  other = player.open_game()
+  var tellings = List<List<Text>>()
+  meddling: List<Text> =
+    each(["Make tea", "Skip to 8:40"], ["Help", "Start afresh…", "Forget it all"])
+  for targets in [[], meddling] {
+    for target in targets { other.click(target) }
+
+    for target in ["Take a bow", "Skip to the toast"] { one.click(target) }
+
+    tellings.push(one.texts(css(".programme li")))
+    one.click("Leave")
+  }
+
+  expect tellings[0] == tellings[1]
+}
