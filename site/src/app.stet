@@ -6,6 +6,7 @@ import widgets/tooltips
 import ./art/stage { Stage }
 import ./art/toast { Slice }
 import ./game
+import ./rules/deeds { Step }
 import ./ui/controls { Controls, Shortcut }
 import ./ui/editor { Editor }
 import ./ui/ending { Ending }
@@ -30,7 +31,7 @@ claim before game.forget_everything() { dialog.confirm returned true }
 claim never uses Storage.set except [game.change_save, game.catch_up]
 
 // The clock stands still for each of these.
-type Interlude = welcome | help | saving | performance
+type Interlude = welcome | help | saving | performance(winning_steps: List<Step>)
 
 var interlude: Interlude? = if game.is_new_player { :welcome } else { none }
 
@@ -49,8 +50,8 @@ fn run(shortcut: Shortcut) {
 }
 
 view Page() {
-  if @interlude == :performance {
-    <Performance winning_steps={game.knowledge.winning_steps} on.close={@interlude = none}/>
+  if @interlude is some(:performance(steps)) {
+    <Performance steps={steps} on.close={@interlude = none}/>
   } else {
     <Game/>
   }
@@ -66,7 +67,7 @@ view Game() {
     <TopBar/>
     <div class="stage">
       <Stage lived={game.lived}/>
-      if game.now.is_over() { <Ending on.bow={open(:performance)}/> } else { <RoomButtons/> }
+      if game.now.is_over() { <Ending on.bow={open(:performance(game.lived.steps()))}/> } else { <RoomButtons/> }
     </div>
     <SidePanel/>
     <Timeline on.save={open(:saving)}/>
@@ -97,7 +98,7 @@ view TopBar() {
         class="ghost icon"
         aria-label="Your winning morning"
         data-tip="Your winning morning"
-        on.click={open(:performance)}
+        on.click={open(:performance(game.knowledge.winning_steps))}
       >
         <Icon name={icons.drama}/>
       </button>

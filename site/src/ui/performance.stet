@@ -19,12 +19,10 @@ fn hold(bars: Int) {
   }
 }
 
-pub view Performance(winning_steps: List<Step>, on.close) {
-  // This is a copy, so that a win in another tab can't change the show halfway through.
-  var steps = winning_steps
+pub view Performance(steps: List<Step>, on.close) {
   var played = 0
   var encores = 0
-  live lived = morning.replay(@steps[..@played])
+  live lived = morning.replay(steps[..@played])
   live beats = retelling.beats(@lived)
 
   task perform {
@@ -33,10 +31,10 @@ pub view Performance(winning_steps: List<Step>, on.close) {
     @played = 0
     @bars_played = 0
     await hold(2)
-    while @played < @steps.size {
+    while @played < steps.size {
       told = @beats.size
       @played += 1
-      if @played == @steps.size { break }
+      if @played == steps.size { break }
 
       // A minute that has something to read is held for a second bar.
       await hold(if @beats.size > told { 2 } else { 1 })
@@ -51,7 +49,7 @@ pub view Performance(winning_steps: List<Step>, on.close) {
       <div class="controls">
         <p class="clock"><strong>{clock.time(@lived.now().minute)}</strong></p>
         <label><input type="checkbox" role="switch" checked={edit @has_music}/>"Music"</label>
-        <button disabled={@played == @steps.size} on.click={@played = @steps.size}>
+        <button disabled={@played == steps.size} on.click={@played = steps.size}>
           "Skip to the toast"
         </button>
         <button autofocus on.click={on.close()}>"Leave"</button>
