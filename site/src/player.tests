@@ -91,6 +91,13 @@ pub fn is_inside(tab: BrowserTab, inner: Str, outer: Str) -> Bool {
   b.x <= a.x and a.x + a.width <= b.x + b.width and b.y <= a.y and a.y + a.height <= b.y + b.height
 }
 
+pub fn open_blank_phone(width: Int, height: Int) -> BrowserTab {
+  tab = test_tabs.open_blank_tab()
+  tab.add_touch_screen()
+  tab.resize(width, height)
+  tab
+}
+
 pub fn tab_to(tab: BrowserTab, target: Str, key: Str = "tab") {
   for _ in 0..100 {
     if not tab.is_focused(target) { tab.press(key) }

@@ -1,5 +1,5 @@
 import test_tabs { css, open_tab }
-import ../player { open_game, open_with_routines, time }
+import ../player { is_inside, open_game, open_with_routines, time }
 
 with test_tabs
 
@@ -108,4 +108,28 @@ test "the help mentions doing a routine now" {
   tab = open_game()
   tab.click("Help")
   expect tab.has_text(css("dialog"), "Press a routine’s Do it now to set off for it at once.")
+}
+
+test "on a phone, the welcome and the help open at their top, and can be closed by touch or key" {
+  set_time_limit(120s)
+  (width, height) = each((375, 553), (360, 740), (740, 360))
+  tab = player.open_blank_phone(width, height)
+  tab.visit("/")
+  test_tabs.wait(1s)
+  expect tab.texts(css(".premise :is(h2, b)"))
+    == ["It’s always Tuesday.", "Make it land butter side up."]
+  expect is_inside(tab, ".premise", "dialog")
+  expect not tab.bounding_box(css(".premise")).overlaps(tab.bounding_box("Wake up"))
+  if each(true, false) {
+    tab.tap("Wake up")
+  } else {
+    player.tab_to(tab, "Wake up")
+    expect is_inside(tab, "dialog :focus", "dialog")
+    tab.press("enter")
+  }
+
+  test_tabs.wait(1s)
+  tab.tap("Help")
+  test_tabs.wait(1s)
+  expect tab.texts(css("dialog h2")) == ["How to play"] and is_inside(tab, "dialog h2", "dialog")
 }
