@@ -35,12 +35,14 @@
   .routine .do-now { width: 100%; height: 30px; margin: 3px 0 4px; font-size: 0.9rem }
   .routine :is(.icon, .edit) { width: 40px }
 
+  dialog { padding: 14px }
   dialog.editor { gap: 8px; padding: 12px }
   .editor h2 { font-size: 1.2rem }
   .edits { grid: auto-flow / 1fr 1fr }
   .editor :is(.guide, .refusal, .undo-offer) { min-height: 2lh }
 
   .premise { grid-template-columns: 1fr; gap: 12px }
+  .premise .fall { width: min(100%, 36dvh); margin: auto }
   .toasts { --toasts-inset: 64px auto auto 16px }
 }
 
@@ -48,4 +50,8 @@
 @media (height < 500px) {
   dialog.editor { gap: 6px; padding: 10px }
   .editor .steps { min-height: 4.2rem }
+
+  dialog.help { padding-top: 12px }
+  dialog.help > footer { padding: 8px 0 10px }
+  .premise { grid-template-columns: 2fr 3fr }
 }

@@ -24,7 +24,7 @@ pub view Welcome(on.close) {
       </div>
     </div>
     <Method/>
-    <button class="primary" autofocus on.click={on.close()}>"Wake up"</button>
+    <footer><button class="primary" autofocus on.click={on.close()}>"Wake up"</button></footer>
   </dialog.Dialog>
 }
 
@@ -88,9 +88,9 @@ pub view Help(on.close) {
     <h2>"How to play"</h2>
     <Method/>
     <shortcuts.Sheet commands={controls.commands}/>
-    <div class="row">
+    <footer class="row">
       <button class="ghost" on.click={start_afresh()}>"Start afresh…"</button>
       <button class="primary end" autofocus on.click={on.close()}>"Back to Tuesday"</button>
-    </div>
+    </footer>
   </dialog.Dialog>
 }
