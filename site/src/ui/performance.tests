@@ -76,3 +76,22 @@ test "whatever another tab does after a win, the bow tells the same morning" {
 
   expect tellings[0] == tellings[1]
 }
+
+test "on the narrowest phone, the winning ending and the performance show their buttons whole" {
+  set_time_limit(120s)
+  player.open_with_four_routines().close()
+  tab = player.open_blank_phone(320, 568)
+  tab.visit("/")
+  tab.set_frame_rate(4)
+  tab.tap("Skip to 8:40")
+  expect player.is_inside(tab, ".ending section", ".stage")
+  for target in ["Take a bow", "Skip to the toast"] {
+    wait(1s)
+    tab.tap(target)
+  }
+
+  wait(1s)
+  expect player.is_inside(tab, ".ending button", ".stage")
+  tab.tap("Encore")
+  expect time(tab) == "8:10"
+}
