@@ -6,9 +6,10 @@ toast lands butter side down. Find out why, and arrange a morning on which it do
 It's a web page of HTML and SVG, written in Stet. Stet's pages are experimental, and this one has
 been tried only in Chromium.
 
-    stet run --watch    # serves it, with Node 22.15 or later
-    stet prove          # proves the claims
-    stet test           # runs the tests, some of them in Chromium
+    stet run --watch      # serves it, with Node 22.15 or later
+    stet prove            # proves the claims
+    stet test             # runs the tests, some of them in Chromium
+    stet test --scripts   # also checks the built page on small screens, with large text
 
 ## How to play
 
@@ -248,6 +249,14 @@ the other deals with a change from outside.
 **Only tested:** that the first calls the second before each change, all of these notices, and that
 the old text is kept. One test draws sessions of full storage, damage and another tab's saves, heard or
 missed, and compares the page and the save with a plain model.
+
+### Every button is in reach, from 320 wide and with font sizes up to 24
+
+The welcome and the help open at their top, with their buttons in view. The picture's frame grows to
+fit an ending, so you may have to scroll the page. A notice can cover a button until it's dismissed.
+
+**Only tested:** the scripts in test/ show each screen in Chromium, at eight sizes and three font
+sizes. Each control has to scroll into view whole and be under the finger, and no ending may be cut off.
 
 ### The puzzle
 

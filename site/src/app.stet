@@ -67,7 +67,11 @@ view Game() {
     <TopBar/>
     <div class="stage">
       <Stage lived={game.lived}/>
-      if game.now.is_over() { <Ending on.bow={open(:performance(game.lived.steps()))}/> } else { <RoomButtons/> }
+      if game.now.is_over() {
+        <Ending on.bow={open(:performance(game.lived.steps()))}/>
+      } else {
+        <RoomButtons/>
+      }
     </div>
     <SidePanel/>
     <Timeline on.save={open(:saving)}/>

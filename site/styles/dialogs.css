@@ -23,6 +23,7 @@ dialog.editor > * { flex: none; margin: 0 }
 .steps .stopped { color: var(--jam); font-weight: 700 }
 .steps .why { padding: 0 8px 5px 2rem; color: var(--jam); font-style: italic }
 .edits { display: grid; grid: 1fr 1fr / auto-flow 1fr; gap: 8px }
+.edits button { min-width: 0; white-space: normal }
 .editor .undo-offer { min-height: 2.2rem }
 .refusal { color: var(--jam); font-weight: 600 }
 

@@ -1,7 +1,7 @@
 .ending {
-  position: absolute;
-  inset: 0;
+  position: relative;
   display: grid;
+  grid-template-columns: minmax(0, 1fr);
   place-items: center;
   padding: 4%;
   background: #2b1d2499;
@@ -30,12 +30,19 @@
 
 .first-stop { display: grid; justify-items: start; gap: 6px; color: var(--jam); overflow-wrap: anywhere }
 
-/* A stop can make the ending taller than the picture, and then the stage grows to fit it. */
-.stage:has(.first-stop) {
+/* An ending can be taller than the picture, and then the stage grows to fit it. */
+.stage:has(.ending) {
   display: grid;
+  grid-template-columns: minmax(0, 1fr);
 
   > * { grid-area: 1 / 1 }
-  .ending { position: relative }
+}
+
+/* Where the words need the whole width, the picture goes above them. */
+@container (width < 18em) {
+  .stage .ending section { grid-template-columns: minmax(0, 1fr) }
+  .ending .fall { max-width: 200px; margin: auto }
+  .ending button { max-width: 100%; white-space: normal }
 }
 
 .fall { width: 100%; border-radius: 9px }

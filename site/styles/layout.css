@@ -15,18 +15,19 @@
   top: 0;
   z-index: 5;
   display: flex;
+  flex-wrap: wrap;
   align-items: center;
-  gap: 8px;
+  gap: 2px 8px;
   margin-bottom: -10px;
   padding: 8px 0;
   background: var(--tablecloth);
 }
 
 .logo { flex: none; width: 2.3rem; rotate: -10deg }
-.top h1 { font-size: 1.7rem; white-space: nowrap }
+.top h1 { font-size: 1.7rem }
 .top h1 em { color: var(--jam) }
 
-.controls { display: flex; align-items: center; gap: 8px; margin-left: auto }
+.controls { display: flex; flex-wrap: wrap; align-items: center; gap: 8px; margin-left: auto }
 .clock { display: flex; align-items: baseline; gap: 10px; margin-right: 8px; white-space: nowrap }
 .clock small { color: var(--soft-ink); font-size: 0.85rem }
 .clock strong { font: 700 2.1rem/1 var(--font-heading); font-variant-numeric: lining-nums tabular-nums }
@@ -81,5 +82,5 @@ button:not(.plain, .ghost, .link, .danger, [role=tab]) {
   &:is(:hover, :focus-visible) i { display: inline }
 }
 
-/* Toasts keep clear of the timeline. */
-.toasts { --toasts-inset: 64px auto auto 32px }
+/* Toasts keep clear of the timeline, and scroll if the window can't hold them. */
+.toasts { --toasts-inset: 64px auto auto 32px; max-height: calc(100dvh - 72px); overflow-y: auto; overflow-wrap: anywhere }

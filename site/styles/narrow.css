@@ -9,15 +9,16 @@
 @media (width < 900px) {
   .game, .game.theatre { grid-template-columns: minmax(0, 1fr); padding: 0 8px 12px }
   .side-panel { height: 22rem }
-  .top { flex-wrap: wrap; row-gap: 2px }
   .top h1 { font-size: 1.35rem }
   .logo { width: 1.8rem }
 }
 
-@media (width < 600px) {
-  .top h1 { margin-right: auto }
+/* This is 600px at the usual font size, and more as the text grows. */
+@media (width < 37.5em) {
+  .top h1 { flex: 1 }
   .controls { width: 100% }
-  .clock { flex-direction: row-reverse; margin-right: auto }
+  .clock { flex-direction: row-reverse; justify-content: start; flex: 1; margin-right: 0 }
+  .clock small { white-space: normal; line-height: 1.1 }
   .play { min-width: 3.6rem }
 
   /* The buttons keep their words for screen readers. */
@@ -39,6 +40,7 @@
   dialog.editor { gap: 8px; padding: 12px }
   .editor h2 { font-size: 1.2rem }
   .edits { grid: auto-flow / 1fr 1fr }
+  .edits button { padding-inline: 4px }
   .editor :is(.guide, .refusal, .undo-offer) { min-height: 2lh }
 
   .premise { grid-template-columns: 1fr; gap: 12px }
@@ -54,4 +56,19 @@
   dialog.help { padding-top: 12px }
   dialog.help > footer { padding: 8px 0 10px }
   .premise { grid-template-columns: 2fr 3fr }
+}
+
+/* With large text, a bar that stayed at the top would take most of a phone's screen. */
+@media (height < 20em) or (width < 20em) {
+  .top { position: static }
+}
+
+/* A phone with large text. */
+@media (width < 20em) {
+  .top h1 { font-size: 1rem }
+  .game:not(.theatre) .clock { flex-basis: 100% }
+  .lived button { max-width: 100%; white-space: normal }
+  .edits { grid: auto-flow / 1fr }
+  .toast { flex-wrap: wrap; justify-content: end }
+  .toast > span { flex-basis: 100% }
 }

@@ -24,7 +24,7 @@ p.deed {
   small { display: block; font-style: italic }
 }
 
-.side-panel [role=tablist] { flex: none; margin: 0; padding: 0 14px; background: #fbf1dc }
+.side-panel [role=tablist] { flex: none; flex-wrap: wrap; row-gap: 0; margin: 0; padding: 0 14px; background: #fbf1dc }
 .side-panel [role=tabpanel] { margin: 0; padding: 0 }
 #reading { flex: 1; overflow-y: auto }
 

@@ -6,7 +6,6 @@
   color: var(--paper);
 
   .top { position: static; background: none }
-  .controls { flex-wrap: wrap }
   label { margin: 0 6px; color: inherit }
   h1 em { color: var(--butter) }
   .stage { border: 4px solid #c99a3c; box-shadow: 0 0 80px #ffc93330 }
