@@ -66,6 +66,7 @@ pub fn schedule(edit book: Playbook, id: Int, today: Day) -> Routine {
     fail Refusal.behind(other)
   }
 
+  prove not is_held_up(book, today, moved, start)
   book.move(id, start)
   book.set_placed(id, true)
   moved
@@ -76,6 +77,14 @@ fn has_stopped(today: Day, routine: Routine) -> Bool {
 }
 
 fn routine_ahead_of(moved: Routine, book: Playbook, today: Day) -> Routine? {
+  claim if result is some(first) { book.routines.has(first) and is_ahead(today, first, moved) }
+
+  claim every other in book.routines {
+    if is_ahead(today, other, moved) {
+      result is some(first) and not routines.goes_before(other, first)
+    }
+  }
+
   next = try today.next_up(book.plan().filter(other => other.id != moved.id))
   if (next.start, next.id) < (moved.start, moved.id) { next } else { none }
 }
@@ -84,6 +93,10 @@ spec fn is_to_come(today: Day, routine: Routine) -> Bool {
   routine.is_placed
     and routine.start >= today.morning.now().minute
     and today.report_on(routine) is none
+}
+
+spec fn is_ahead(today: Day, other: Routine, moved: Routine) -> Bool {
+  other.id != moved.id and is_to_come(today, other) and routines.goes_before(other, moved)
 }
 
 // Another routine would come first, if this one had that start.
