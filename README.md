@@ -35,7 +35,8 @@ been tried only in Chromium.
 - **Rework.** *Edit,* in a routine's row, pauses the clock and lists its steps, marking the one at
   which it stopped today. The red notice of a stop offers it too, and so does a losing ending, which
   names the first routine that stopped. Taking over isn't a stop.
-- **Win,** in one of several ways, and *Take a bow* to see that morning retold, with a waltz.
+- **Win,** in one of several ways, and *Take a bow* to see that morning retold, with a waltz. *Your
+  winning morning* retells the latest win that's saved.
 
 A deed's time, in the notebook as in the diary, is what the clock showed when you began it. The
 notebook and the routines are kept in the browser. Starting afresh, from the help, forgets them, and
@@ -97,6 +98,7 @@ edit that was aimed at a routine as it no longer is, in a tab that had missed th
   the stored game wins. This tab shows it, says that its unsaved changes were lost, and saves as usual
   from then on. Today's steps stay.
 - Damage that leaves a possible game, such as one digit changed for another, isn't noticed.
+- A frozen tab can't replace a damaged save until it wakes, and by then another may have begun anew.
 
 ## The rules that it keeps
 
@@ -179,7 +181,8 @@ order and below the next one. A save that fails is treated as unreadable.
 **Only tested:** that the page gives the clock every ticked routine, that starting afresh keeps old
 ids out of use, when the clock pauses, which rooms are disabled, the explanations' words and when
 they show, the timeline's remarks, how long *Undo* is offered, that it restores what forgetting
-handed over, and play in two tabs. Each kind of refusal is read in a test that gets there by a player's steps.
+handed over, and play in two tabs. Each kind of refusal is read in a test that gets there by a
+player's steps.
 
 ### An edit changes just what it says, and never the past
 
@@ -236,10 +239,11 @@ If the browser won't store a routine, an edit, an edit's *Undo* or what *Do it n
 says that it couldn't be saved. That tab still has it, and it's stored with the next save that works,
 unless another tab saves first (see "Limits").
 
-A save that can't be read isn't repaired, and a notice says so until it's dismissed. If the page opens
-on one, a new game begins. If the save is damaged while the page is open, that tab's game is stored in
-its place at once. If there's no room for it, the notice says that instead, and the game counts as a
-change that couldn't be stored. The old text stays where it is until a save works, which moves it to
+A save that can't be read, or that has a misspelt field in place of the notebook or the routines,
+isn't repaired, and a notice says so until it's dismissed. If the page opens on one, a new game
+begins. If the save is damaged while the page is open, that tab's game is stored in its place at
+once. If there's no room for it, the notice says that instead, and the game counts as a change that
+couldn't be stored. The old text stays where it is until a save works, which moves it to
 `butter-side-up.unread`, with a number after that if the name is taken. A reload shows the notice
 again only until then.
 
@@ -255,20 +259,21 @@ missed, and compares the page and the save with a plain model.
 The welcome and the help open at their top, with their buttons in view. The picture's frame grows to
 fit an ending, so you may have to scroll the page. A notice can cover a button until it's dismissed.
 
-**Only tested:** the scripts in test/ show each screen in Chromium, at eight sizes and three font
-sizes. Each control has to scroll into view whole and be under the finger, and no ending may be cut off.
+**Only tested:** test/buttons_in_reach.mjs shows each screen in Chromium, at eight sizes and three font
+sizes. Each button has to scroll into view whole, with nothing over its middle, and no ending may be
+cut off. The other script in test/ checks how the two dialogs open.
 
 ### The puzzle
 
 **Proved:** the toast lands butter side up exactly when Mr Pell is up the ladder and isn't jogged.
 
 **Only tested:** that it can be won, in two ways that were worked out by hand, and that each hint
-leads to its clue. Each time in the notebook's notes is found by playing, and compared with the words.
-One test tries every step in every world that can be reached, merging those that differ only in
-times that no longer matter. It checks that no person skips a floor, that each scene's star is in
+leads to its clue. Each time in the notebook's notes is found by playing, and compared with the
+words. One test tries every step in every world that can be reached, merging those that differ only
+in times that no longer matter. It checks that no person skips a floor, that each scene's star is in
 the building, that no morning is won with a slam, a startled dog or a hungry pigeon, and that Gus
-refuses hot tea only for the reason in the notebook, or because you have the ladder. What the
-page draws, and how it handles clicks and keys, is only tested. No test listens to the waltz.
+refuses hot tea only for the reason in the notebook, or because you have the ladder. What the page
+draws, and how it handles clicks and keys, is only tested. No test listens to the waltz.
 
 ## The code
 

@@ -1,5 +1,7 @@
 # Reviews
 
+Bugs 1 to 8 below have been fixed, and the owner has settled the question about *Do it now.*
+
 ## 2027-01-08, at 4182315
 
 Three bugs, all in saving, and each needs a full or damaged store. I found none in the morning's

@@ -37,6 +37,7 @@ live other_tabs = storage.watch(save_key, on.outside_change: catch_up())
 
 // What was stored when this tab last looked or saved.
 var seen_text: Text? = none
+
 var today = Today {}
 
 // This tab's latest edit, for as long as it can be undone.
