@@ -27,13 +27,12 @@ dialog.editor > * { flex: none; margin: 0 }
 .editor .undo-offer { min-height: 2.2rem }
 .refusal { color: var(--jam); font-weight: 600 }
 
-dialog.help { display: flex; flex-direction: column; gap: 6px; padding-bottom: 0 }
+dialog.help { display: flex; flex-direction: column; gap: 18px; padding-bottom: 0 }
 dialog.help > * { flex: none; margin: 0 }
-dialog.help > * + :not(footer) { margin-top: 12px }
 
 /* The browser scrolls to the button that has the focus, so that's kept in view from the top. */
-dialog.help > footer { position: sticky; bottom: 0; padding: 12px 0 18px; background: var(--paper) }
-.help footer > :only-child { flex: 1 }
+dialog.help > footer { position: sticky; bottom: 0; margin-top: -12px; padding: 12px 0 18px; background: var(--paper) }
+.help footer:not(.row) button { flex: 1 }
 
 .premise { display: grid; grid-template-columns: 1fr 1fr; align-items: center; gap: 20px }
 .premise p { margin-top: 8px; font: 1.1rem/1.35 var(--font-heading) }
