@@ -99,6 +99,11 @@ edit that was aimed at a routine as it no longer is, in a tab that had missed th
   from then on. Today's steps stay.
 - Damage that leaves a possible game, such as one digit changed for another, isn't noticed.
 - A frozen tab can't replace a damaged save until it wakes, and by then another may have begun anew.
+- A losing ending names the morning's first stop, even one that was since put right.
+- Neither a move nor *Do it now* has an *Undo.*
+- A notice can cover the clock or a button until it's dismissed.
+- On a phone, a stop's notice may be scrolled out of sight.
+- A few of Mr Pell's lines don't follow the morning.
 
 ## The rules that it keeps
 
@@ -257,7 +262,7 @@ missed, and compares the page and the save with a plain model.
 ### Every button is in reach, from 320 wide and with font sizes up to 24
 
 The welcome and the help open at their top, with their buttons in view. The picture's frame grows to
-fit an ending, so you may have to scroll the page. A notice can cover a button until it's dismissed.
+fit an ending, so you may have to scroll the page.
 
 **Only tested:** test/buttons_in_reach.mjs shows each screen in Chromium, at eight sizes and three font
 sizes. Each button has to scroll into view whole, with nothing over its middle, and no ending may be
