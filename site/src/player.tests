@@ -18,12 +18,10 @@ pub fn open_with_routines(
   stretches: [(Str, Int, Int)],
   clues: List<Clue> = Clue.all,
 ) -> BrowserTab {
-  lived = scripts.played(scripts.neighbourly)
-  var playbook = Playbook()
-  for (name, first, last) in stretches { playbook.save(name, lived, first, last) }
-
-  open_with(playbook, clues)
+  open_with(scripts.book_of(stretches), clues)
 }
+
+pub const all_four: List<Text> = ["Shoe", "Door", "Ladder", "Parcel"]
 
 pub fn open_with_four_routines() -> BrowserTab { open_with(scripts.four_routines(), Clue.all) }
 
@@ -52,6 +50,24 @@ pub fn idle_until(tab: BrowserTab, wanted: Str) {
 }
 
 pub fn rows(tab: BrowserTab) -> List<Text> { tab.texts(css(".routine .name")) }
+
+pub fn starts(tab: BrowserTab) -> List<Text> { tab.texts(css(".routine time")) }
+
+pub fn ticked(tab: BrowserTab) -> List<Text> { tab.texts(css(".routine:has(:checked) .name")) }
+
+// Today's steps from that minute on, such as "8:10 Make tea".
+pub fn lived_steps(tab: BrowserTab, from: Int = 10) -> List<Text> {
+  count = tab.count(css(".lived .cell")) - (from - 10)
+  List.filled_by(count, i => {
+    cell = css(".lived .track > :nth-last-child({count - i}) .cell")
+    tab.attribute(cell, "aria-label") else panic("a step has a label")
+  })
+}
+
+// Each toast ends with the button that dismisses it.
+pub fn notices(tab: BrowserTab) -> List<Text> {
+  tab.texts(css(".toast")).map(it => it.replace(" ×", ""))
+}
 
 // What a routine's block shows, such as "5 from 8:14, 2 done, 1 stopped".
 pub fn block(tab: BrowserTab, name: Str) -> Text {

@@ -4,7 +4,7 @@ import random
 import test_tabs { BrowserTab, css, wait }
 import ./rules/memory { Memory }
 import ./rules/scripts
-import ./player { choose, open_game, open_with_four_routines, rename, rows, time }
+import ./player { all_four, choose, open_game, open_with_four_routines, rename, rows, time }
 
 with test_tabs
 
@@ -76,7 +76,7 @@ fn holds(tab: BrowserTab, text: Str) -> Bool {
 }
 
 fn expect_whole_game(tab: BrowserTab) {
-  expect tab.is_visible("Notebook · 17 of 17") and rows(tab) == ["Shoe", "Door", "Ladder", "Parcel"]
+  expect tab.is_visible("Notebook · 17 of 17") and rows(tab) == all_four
 }
 
 test "a game that's said to take a damaged save's place is there after a reload, or in a new tab" {

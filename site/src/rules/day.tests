@@ -1,5 +1,5 @@
 import ./routines { Playbook }
-import ./scripts { Direction }
+import ./scripts { Direction, book_of }
 import ./world { World }
 
 fn run_until(edit today: Day, book: Playbook, minute: Int) {
@@ -20,14 +20,6 @@ fn stops(today: Day) -> List<Text> {
     .map(
       report => "{report.routine.name} at {report.minute()}: {today.explain(report, Playbook())}"
     )
-}
-
-fn book_of(stretches: [(Str, Int, Int)]) -> Playbook {
-  lived = scripts.played(scripts.neighbourly)
-  var book = Playbook()
-  for (name, first, last) in stretches { book.save(name, lived, first, last) }
-
-  book
 }
 
 test "a winning morning that's cut in two anywhere plays back the same" {

@@ -1,13 +1,7 @@
-import ./scripts
+import ./scripts { book_of }
 
 // "Boiler" is the kick at 8:12, and "Rolls" goes from the bakery at 8:14 to the dog at 8:16.
-fn two_routines() -> Playbook {
-  lived = scripts.played(scripts.neighbourly)
-  var book = Playbook()
-  book.save("Boiler", lived, 12, 12)
-  book.save("Rolls", lived, 14, 16)
-  book
-}
+fn two_routines() -> Playbook { book_of([("Boiler", 12, 12), ("Rolls", 14, 16)]) }
 
 fn approaches(book: Playbook) -> List<Approach> {
   book.routines.map(routine => book.approach(routine))
@@ -33,11 +27,7 @@ test "the timeline shows walks, overlaps and gaps that are too short" {
 }
 
 test "the way into a routine is from the last step of whichever ends latest before it" {
-  lived = scripts.played(scripts.neighbourly)
-  var book = Playbook()
-  book.save("Lobby to roof", lived, 20, 26)
-  book.save("Clock", lived, 23, 23)
-  book.save("Trade", lived, 31, 31)
+  book = book_of([("Lobby to roof", 20, 26), ("Clock", 23, 23), ("Trade", 31, 31)])
   expect approaches(book) == [:walk(2), :overlaps("Lobby to roof"), :walk(3)]
 }
 

@@ -89,13 +89,16 @@ pub const sneaky: List<Direction> = [
   :until(40),
 ]
 
-// The work in that morning. Left alone, these win.
-pub fn four_routines() -> Playbook {
-  lived = played(sneaky)
+// Routines that are cut from a morning. Each stretch has a name, and its first and last minutes.
+pub fn book_of(stretches: [(Str, Int, Int)], script: List<Direction> = neighbourly) -> Playbook {
+  lived = played(script)
   var book = Playbook()
-  book.save("Shoe", lived, 14, 18)
-  book.save("Door", lived, 24, 24)
-  book.save("Ladder", lived, 28, 34)
-  book.save("Parcel", lived, 37, 37)
+  for (name, first, last) in stretches { book.save(name, lived, first, last) }
+
   book
+}
+
+// The work in the sneaky morning. Left alone, these win.
+pub fn four_routines() -> Playbook {
+  book_of([("Shoe", 14, 18), ("Door", 24, 24), ("Ladder", 28, 34), ("Parcel", 37, 37)], sneaky)
 }

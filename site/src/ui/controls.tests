@@ -1,5 +1,5 @@
 import test_tabs { BrowserTab, css }
-import ../player { choose, open_game, open_with_routines, time, wait_for_stop }
+import ../player { choose, lived_steps, open_game, open_with_routines, time, wait_for_stop }
 
 with test_tabs
 
@@ -47,12 +47,6 @@ test "a walk that a clue stops is taken up again, and after that the clock runs 
   expect whereabouts(tab) == "8:38 Lobby" and tab.has_text(css(".diary"), "she buzzes at 8:38")
 }
 
-fn steps_taken(tab: BrowserTab) -> List<Text?> {
-  List.filled_by(tab.count(css(".lived .cell")), i => {
-    tab.attribute(css(".lived .track > :nth-last-child({i + 1}) .cell"), "aria-label")
-  })
-}
-
 // The ways to stop the clock, which take turns.
 const interruptions: List<List<Text>> = [
   ["Pause"],
@@ -72,7 +66,7 @@ test "stopping at every minute changes neither an errand's steps nor when it end
     (complaint, 14, 16),  // The routine keeps you from getting there,
     (complaint, 12, 12),  // or only holds you up.
   )
-  var mornings = List<(Text, List<Text?>)>()
+  var mornings = List<(Text, List<Text>)>()
   for is_interrupted in [false, true] {
     tab = open_with_routines([("Chore", first, last)])
     for earlier in ["Skip to 8:40", "Wake up again", target] { tab.click(earlier) }
@@ -87,7 +81,7 @@ test "stopping at every minute changes neither an errand's steps nor when it end
 
     expect (stops > 0) == is_interrupted
     wait_for_stop(tab)
-    mornings.push((time(tab), steps_taken(tab)))
+    mornings.push((time(tab), lived_steps(tab)))
     tab.close()
   }
 

@@ -1,31 +1,19 @@
 // The "Do it now" button in a routine's row.
 import test_tabs { BrowserTab, css }
 import ../player {
-  block, choose, is_inside, open_game, open_with_four_routines, rework, slide, time,
+  all_four, block, choose, is_inside, lived_steps, notices, open_game, open_with_four_routines,
+  rework, slide, starts, ticked, time,
 }
 
 with test_tabs
 
-const all_four: List<Text> = ["Shoe", "Door", "Ladder", "Parcel"]
 const not_saved = "The change couldn’t be saved, so a reload may lose it."
 
 // Presses the button and waits for the clock to stop. No minute that had been lived may change.
 fn do_now(tab: BrowserTab, name: Str) {
-  before = steps_from(tab, 10)
+  before = lived_steps(tab)
   choose(tab, "Do it now: {name}")
-  expect steps_from(tab, 10).starts_with(before)
-}
-
-fn starts(tab: BrowserTab) -> List<Text> { tab.texts(css(".routine time")) }
-
-fn ticked(tab: BrowserTab) -> List<Text> { tab.texts(css(".routine:has(:checked) .name")) }
-
-fn steps_from(tab: BrowserTab, minute: Int) -> List<Text> {
-  count = tab.count(css(".lived .cell"))
-  List.filled_by(count - (minute - 10), i => {
-    cell = css(".lived .track > :nth-last-child({count - (minute - 10) - i}) .cell")
-    tab.attribute(cell, "aria-label") else panic("a step has a label")
-  })
+  expect lived_steps(tab).starts_with(before)
 }
 
 fn skip_to_win(tab: BrowserTab) {
@@ -50,7 +38,7 @@ test "a routine is moved, ticked and walked to, the clock runs on, and that's sa
 
   do_now(tab, "Door")
   expect tab.is_checked("Run Door") and block(tab, "Door") == "1 from 8:24, 1 done"
-  expect steps_from(tab, 22)[..3]
+  expect lived_steps(tab, from: 22)[..3]
     == ["8:22 Walk to the top landing", "8:23 Walk to the roof", "8:24 Shut the roof door"]
   expect time(tab) == "8:35" and block(tab, "Ladder") == "7 from 8:28, 7 done"
   expect tab.count(css(".toast")) == 0
@@ -70,7 +58,7 @@ test "it doesn't wait for the rolls, and a second go leaves the minutes before i
   player.idle_until(tab, "8:14")
   do_now(tab, "Shoe")
   expect time(tab) == "8:19" and block(tab, "Shoe") == "5 from 8:14, 5 done"
-  expect steps_from(tab, 10)[..5] == [
+  expect lived_steps(tab)[..5] == [
     "8:10 Walk to the first landing",
     "8:11 Walk to the bakery",
     "8:12 Wait in the bakery",
@@ -101,11 +89,6 @@ fn refusal(tab: BrowserTab, name: Str) -> List<Text> {
   expect (tab.texts(css(".controls, .here, .lanes")), tab.stored(:local, "butter-side-up"))
     == before
   notices(tab)
-}
-
-// Each toast ends with the button that dismisses it.
-fn notices(tab: BrowserTab) -> List<Text> {
-  tab.texts(css(".toast")).map(it => it.replace(" ×", ""))
 }
 
 const partway = "“Shoe” is partway through its steps. Let it finish, or take over."
@@ -160,7 +143,7 @@ test "it runs a routine a second time, in place of a wait, whether that's paused
   expect time(tab) == "8:11" and block(tab, "Tea") == "1 from 8:10, 1 done"
   do_now(tab, "Tea")
   expect block(tab, "Tea") == "1 from 8:11, 1 done"
-  expect steps_from(tab, 10) == ["8:10 Make tea", "8:11 Make tea"]
+  expect lived_steps(tab) == ["8:10 Make tea", "8:11 Make tea"]
   test_tabs.wait(1m)
   expect time(tab) == "8:12"
   choose(tab, "Let it run")
@@ -174,7 +157,7 @@ test "it replaces an unfinished walk or trip to a noise" {
   for target in ["Skip to 8:40", "Wake up again", errand] { tab.click(target) }
 
   do_now(tab, "Tea")
-  expect steps_from(tab, 10)
+  expect lived_steps(tab)
     == ["8:10 Walk to the first landing", "8:11 Walk to your flat", "8:12 Make tea"]
 }
 
@@ -205,7 +188,7 @@ test "on the way to one routine, you turn round for another that can start soone
   choose(tab, "Wait until 8:12")
   expect tab.is_visible("On the way to “Shoe”")
   tab.click("Do it now: Door")
-  expect steps_from(tab, 12) == ["8:12 Walk to the roof"] and notices(tab) == []
+  expect lived_steps(tab, from: 12) == ["8:12 Walk to the roof"] and notices(tab) == []
   expect starts(tab) == ["8:14", "8:13", "8:28", "8:37"] and ticked(tab) == all_four
 }
 
@@ -237,7 +220,7 @@ test "a routine that's in the way no longer is once it's unticked, or you've tak
   for target in ["Dismiss", each("Run Shoe", "Take over"), "Do it now: Door"] { tab.click(target) }
 
   expect starts(tab) == ["8:14", "8:15", "8:28", "8:37"] and notices(tab) == []
-  expect steps_from(tab, 13) == ["8:13 Walk to the top landing"]
+  expect lived_steps(tab, from: 13) == ["8:13 Walk to the top landing"]
 }
 
 test "it doesn't walk you away from a sooner routine that you're waiting for, unless that's unticked" {
@@ -248,13 +231,13 @@ test "it doesn't walk you away from a sooner routine that you're waiting for, un
   for target in ["Dismiss", "Run Shoe", "Do it now: Door"] { tab.click(target) }
 
   expect starts(tab) == ["8:14", "8:15", "8:28", "8:37"]
-  expect notices(tab) == [] and steps_from(tab, 12) == ["8:12 Walk to the first landing"]
+  expect notices(tab) == [] and lived_steps(tab, from: 12) == ["8:12 Walk to the first landing"]
 }
 
 test "a double click does a routine once" {
   tab = player.open_with_routines([("Tea", 28, 28)])
   tab.double_click("Do it now: Tea")
-  expect steps_from(tab, 10) == ["8:10 Make tea"] and starts(tab) == ["8:10"]
+  expect lived_steps(tab) == ["8:10 Make tea"] and starts(tab) == ["8:10"]
 }
 
 test "a tab that has missed another's changes keeps them, and goes by the routine as it now is" {

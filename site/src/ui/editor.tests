@@ -2,7 +2,8 @@ import json
 import test_tabs { BrowserTab, css }
 import ../rules/memory { Memory }
 import ../player {
-  block, choose, is_inside, open_with_four_routines, rework, rows, slide, tab_to, time,
+  block, choose, is_inside, lived_steps, open_with_four_routines, rework, rows, slide, starts,
+  tab_to, time,
 }
 
 with test_tabs
@@ -19,12 +20,6 @@ fn refusal(tab: BrowserTab, target: Str) -> Text {
   tab.click(target)
   expect (steps(tab), tab.stored(:local, "butter-side-up")) == before
   tab.texts(css(".refusal"))[0]
-}
-
-fn lived_steps(tab: BrowserTab) -> List<Text?> {
-  List.filled_by(tab.count(css(".lived .cell")), i => {
-    tab.attribute(css(".lived .track > :nth-last-child({i + 1}) .cell"), "aria-label")
-  })
 }
 
 test "Edit pauses the clock, and lists the steps with their times" {
@@ -264,7 +259,7 @@ test "a phone shows each routine's start, and can reach every step and every edi
   set_time_limit(180s)
   tab = open_with_four_routines()
   tab.resize(360, 740)
-  expect tab.texts(css(".routine time")) == ["8:14", "8:24", "8:28", "8:37"]
+  expect starts(tab) == ["8:14", "8:24", "8:28", "8:37"]
   for row in 1..=4 {
     expect is_inside(tab, ".routine:nth-last-child({row}) time", ".timeline")
   }

@@ -1,5 +1,5 @@
 import test_tabs { css, open_tab }
-import ../player { is_inside, open_game, open_with_routines, time }
+import ../player { is_inside, open_game, open_with_routines, rows, time }
 
 with test_tabs
 
@@ -51,7 +51,7 @@ test "a routine that's saved after starting afresh doesn't get an old one's repo
     other.click(target)
   }
 
-  expect one.texts(css(".routine .name")) == ["Make tea"]
+  expect rows(one) == ["Make tea"]
   expect one.texts(css(".remark")).is_empty() and one.is_visible("“Make tea” is running")
 }
 
@@ -70,7 +70,7 @@ test "starting afresh ends the offer to undo, and thinking better of it doesn't"
     tab.click(target)
   }
 
-  expect tab.texts(css(".routine .name")) == ["Tea"]
+  expect rows(tab) == ["Tea"]
   for target in ["Forget Tea", "Help", "Start afresh…", "Forget it all"] { tab.click(target) }
 
   expect not tab.is_visible("Undo") and tab.count(css(".routine")) == 0

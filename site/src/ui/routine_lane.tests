@@ -56,15 +56,15 @@ test "a routine that's unticked is kept, but doesn't run" {
   tab.click("Run Rolls")
   tab.reload()
   tab.click("Skip to 8:40")
-  expect tab.count(css(".rolls.burnt")) == 1 and tab.texts(css(".routine .name")) == ["Rolls"]
+  expect tab.count(css(".rolls.burnt")) == 1 and rows(tab) == ["Rolls"]
 }
 
 test "a double click forgets only one routine, and that can be undone" {
   tab = open_with_routines([("Boiler", 12, 12), ("Rolls", 14, 14)])
   tab.double_click("Forget Boiler")
-  expect tab.texts(css(".routine .name")) == ["Rolls"]
+  expect rows(tab) == ["Rolls"]
   tab.click("Undo")
-  expect tab.texts(css(".routine .name")) == ["Boiler", "Rolls"]
+  expect rows(tab) == ["Boiler", "Rolls"]
 }
 
 test "a routine that has stopped runs again once it's moved to a later minute" {
@@ -90,8 +90,8 @@ test "a routine that's under way finishes, though another tab forgets it and sav
   other.click("Save")
   one.click("Save")
   other.click("Undo")
-  expect one.texts(css(".routine .name")) == ["Chores", "Make tea", "Rescue the rolls"]
-  expect other.texts(css(".routine .name")) == one.texts(css(".routine .name"))
+  expect rows(one) == ["Chores", "Make tea", "Rescue the rolls"]
+  expect rows(other) == rows(one)
 }
 
 test "the keyboard can find out a routine's whole name, and its steps" {

@@ -1,5 +1,5 @@
 import test_tabs { BrowserTab, css }
-import ../player { choose, open_game, time }
+import ../player { choose, open_game, rows, time }
 
 with test_tabs
 
@@ -21,7 +21,7 @@ test "there's nothing to save until a minute has passed, and then one step is en
   tab.click("Save a routine")
   tab.type("Name", "   ")
   tab.click("Save")
-  expect tab.texts(css(".routine .name")) == ["Make tea"]
+  expect rows(tab) == ["Make tea"]
 }
 
 test "the chosen stretch is the one that's saved, and it outlasts a reload" {
@@ -35,7 +35,7 @@ test "the chosen stretch is the one that's saved, and it outlasts a reload" {
   tab.type("Name", "Bakery run")
   tab.press("enter")
   tab.reload()
-  expect tab.texts(css(".routine .name")) == ["Bakery run"] and tab.count(css(".block .cell")) == 3
+  expect rows(tab) == ["Bakery run"] and tab.count(css(".block .cell")) == 3
   expect tab.attribute(css(".block .cell:not(.idle)"), "aria-label") == "8:14 Rescue the rolls"
 }
 
@@ -75,7 +75,7 @@ test "each routine is called saved if a new tab finds it, and is otherwise calle
     said = tab.screen()
 
     other = open_game()
-    is_kept = other.texts(css(".routine .name")).has(name)
+    is_kept = rows(other).has(name)
     other.close()
     expect is_kept == not is_full
     expect said.contains("Saved for 8:10 on later Tuesdays.") == is_kept

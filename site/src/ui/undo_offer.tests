@@ -1,9 +1,7 @@
 import test_tabs { BrowserTab, css }
-import ../player { block, choose, open_game, open_with_four_routines, rework, rows }
+import ../player { all_four, block, choose, open_game, open_with_four_routines, rework, rows }
 
 with test_tabs
-
-const all_four: List<Text> = ["Shoe", "Door", "Ladder", "Parcel"]
 
 fn offer(tab: BrowserTab) -> List<Text> { tab.texts(css(".undo-offer span")) }
 
