@@ -1,5 +1,6 @@
 import test_tabs { css, wait }
 import ./player { choose, idle_until, open_game, time }
+import ./stored
 
 with test_tabs
 
@@ -111,11 +112,7 @@ test "a new player can learn enough on one Tuesday to win by hand on the next" {
 
 test "a damaged save gives a new game" {
   tab = open_game()
-  tab.store(
-    :local,
-    "butter-side-up",
-    `{"playbook":{"routines":[{"id":1,"name":"x","steps":[],"start":99}]}}`,
-  )
+  stored.write(tab, `{"playbook":{"routines":[{"id":1,"name":"x","steps":[],"start":99}]}}`)
   tab.reload()
   tab.click("Wake up")
   expect tab.count(css(".routine")) == 0 and time(tab) == "8:10"

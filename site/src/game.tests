@@ -1,8 +1,9 @@
 import json
-import test_tabs { BrowserTab, css, open_blank_tab, open_tab, wait }
+import test_tabs { BrowserTab, css, open_tab, wait }
 import ./rules/memory { Knowledge }
 import ./rules/scripts
 import ./player
+import ./stored { open_with_save }
 
 with test_tabs
 
@@ -21,14 +22,6 @@ fn sound_save() -> Text {
 
 fn damaged_save() -> Text { sound_save().replace(`"start":28`, `"start":44`) }
 
-fn open_with_save(text: Str) -> BrowserTab {
-  tab = open_blank_tab()
-  tab.store(:local, "butter-side-up", text)
-  tab.visit("/")
-  tab.set_frame_rate(4)
-  tab
-}
-
 test "a damaged save is announced until that's dismissed, and its text is kept" {
   tab = open_with_save(damaged_save())
   expect tab.is_visible(new_game_notice) and tab.is_visible("It’s always Tuesday.")
@@ -41,7 +34,7 @@ test "a damaged save is announced until that's dismissed, and its text is kept" 
   expect tab.count(css(".toast")) == 0
   tab.reload()
   expect tab.count(css(".toast")) == 0
-  expect tab.stored(:local, "butter-side-up.unread") == damaged_save()
+  expect stored.unread_text(tab) == damaged_save()
 }
 
 test "a first visit has no notice, and nor has a sound save" {
@@ -63,20 +56,20 @@ test "every kind of damage is announced, even if there's no room to save" {
   for target in ["Wake up", "Skip to 8:40"] { tab.click(target) }
 
   expect tab.is_visible(new_game_notice) and tab.count(css(".toast")) == 1
-  expect tab.stored_keys(:local).any(name => tab.stored(:local, name) == text)
+  expect stored.all_texts(tab).has(text)
 }
 
 test "whichever field's name is damaged, an open tab keeps the whole game" {
   set_time_limit(120s)
   tab = open_with_save(sound_save())
   tab.click("Skip to 8:40")
-  text = tab.stored(:local, "butter-side-up") else panic("there's a save")
+  text = stored.text(tab)
   game = tab.texts(css(".top, [role=tablist], .lanes"))
   parts = text.split_text(`":`).list()
   names = Set.of(parts[..parts.size - 1].filter_map(part => part.cut_last('"').1))
   expect names.has("routines")
   for name in names {
-    tab.store(:local, "butter-side-up", text.replace("\"{name}\":", "\"{name}z\":"))
+    stored.write(tab, text.replace("\"{name}\":", "\"{name}z\":"))
     expect tab.texts(css(".top, [role=tablist], .lanes")) == game
 
     // A routine with no tick in the save is ticked, so that one name can go without a loss.
@@ -106,23 +99,22 @@ test "whatever sets a save aside in the middle of a game says so, each time" {
   )
   notice = "Your saved game couldn’t be read, so the game in this tab takes its place. The old text is kept in this browser."
   tab = open_with_save(sound_save())
-  tab.store(:local, "butter-side-up", "first", is_heard: is_heard)
+  stored.write(tab, "first", is_heard: is_heard)
   tab.click("Forget Chore 14")
   expect tab.is_visible(notice) and tab.is_visible("Notebook · 4 of 17")
   tab.click(css(".toast[data-kind=warning] button"))
   expect not tab.is_visible(notice)
 
-  tab.store(:local, "butter-side-up", "second", is_heard: is_heard)
+  stored.write(tab, "second", is_heard: is_heard)
   for target in targets { tab.click(target) }
 
   expect tab.is_visible(notice) and tab.count(css(".toast[data-kind=warning]")) == 1
-  kept = tab.stored_keys(:local).filter_map(name => tab.stored(:local, name))
-  expect kept[1..] == ["first", "second"]
+  expect stored.all_texts(tab)[1..] == ["first", "second"]
 }
 
 test "the notice stays through a performance" {
   tab = player.open_with_routines([("All", 12, 33)])
-  tab.store(:local, "butter-side-up", damaged_save())
+  stored.write(tab, damaged_save())
   for target in ["Skip to 8:40", "Take a bow", "Leave"] {
     tab.click(target)
     expect tab.has_text(css(".toast"), "couldn’t be read")

@@ -5,6 +5,7 @@ import ./rules/clues { Clue }
 import ./rules/memory { Knowledge, Memory }
 import ./rules/routines { Playbook }
 import ./rules/scripts
+import ./stored
 
 pub fn open_game() -> BrowserTab {
   tab = open_tab("/")
@@ -27,10 +28,7 @@ pub fn open_with_four_routines() -> BrowserTab { open_with(scripts.four_routines
 
 fn open_with(playbook: Playbook, clues: List<Clue>) -> BrowserTab {
   saved = Memory { knowledge: Knowledge { clues, tuesdays_lived: 8 }, playbook }
-  tab = open_game()
-  tab.store(:local, "butter-side-up", json.encode(saved))
-  tab.reload()
-  tab
+  stored.open_with_save(json.encode(saved))
 }
 
 pub fn time(tab: BrowserTab) -> Text { tab.texts(css(".clock strong"))[0] }

@@ -5,10 +5,10 @@ import test_tabs { BrowserTab, css, wait }
 import ./rules/memory { Memory }
 import ./rules/scripts
 import ./player { all_four, choose, open_game, open_with_four_routines, rename, rows, time }
+import ./stored
 
 with test_tabs
 
-const save_key = "butter-side-up"
 const takes_place = "Your saved game couldn’t be read, so the game in this tab takes its place. The old text is kept in this browser."
 const not_replaced = "Your saved game couldn’t be read, and the game in this tab couldn’t be stored in its place, so a reload may lose it. The old text is kept in this browser."
 const changes_lost = "Another tab has saved its game, so this tab’s unsaved changes were lost."
@@ -57,7 +57,7 @@ test "a tab that couldn't save stores its game if room is made by removing the s
   tab.set_storage_full(true)
   rename(tab, "Shoe", "Boot")
   tab.set_storage_full(false)
-  tab.store(:local, save_key, none, is_heard: each(true, false))
+  stored.write(tab, none, is_heard: each(true, false))
   rename(tab, "Door", "Hatch")
   expect not tab.is_visible(changes_lost)
   tab.reload()
@@ -66,13 +66,9 @@ test "a tab that couldn't save stores its game if room is made by removing the s
 
 // Returns the text that's left.
 fn cut_save_short(tab: BrowserTab) -> Text {
-  cut = stored_text(tab).first_bytes(90)
-  tab.store(:local, save_key, cut)
+  cut = stored.text(tab).first_bytes(90)
+  stored.write(tab, cut)
   cut
-}
-
-fn holds(tab: BrowserTab, text: Str) -> Bool {
-  tab.stored_keys(:local).any(name => tab.stored(:local, name) == text)
 }
 
 fn expect_whole_game(tab: BrowserTab) {
@@ -94,26 +90,28 @@ test "a game that's said to take a damaged save's place is there after a reload,
   }
 
   expect_whole_game(tab)
-  expect holds(tab, cut)
+  expect stored.all_texts(tab).has(cut)
 }
 
 test "a game that there's no room for isn't said to take a damaged save's place" {
   tab = open_with_four_routines()
   tab.set_storage_full(true)
   cut = cut_save_short(tab)
-  expect tab.is_visible(not_replaced) and not tab.is_visible(takes_place) and holds(tab, cut)
+  expect tab.is_visible(not_replaced)
+    and not tab.is_visible(takes_place)
+    and stored.all_texts(tab).has(cut)
 
   tab.set_storage_full(false)
   tab.click("Make tea")
   tab.reload()
   expect_whole_game(tab)
-  expect holds(tab, cut)
+  expect stored.all_texts(tab).has(cut)
 }
 
 test "with two tabs open, a damaged save is replaced, and both keep the game" {
   (one, other) = (open_with_four_routines(), open_game())
   cut = cut_save_short(one)
-  expect [one, other].any(tab => tab.is_visible(takes_place)) and holds(one, cut)
+  expect [one, other].any(tab => tab.is_visible(takes_place)) and stored.all_texts(one).has(cut)
   for tab in [one, other, open_game()] { expect_whole_game(tab) }
 }
 
@@ -150,12 +148,8 @@ fn Model.save(edit self) {
   @stored = :game(@shown)
 }
 
-fn stored_text(tab: BrowserTab) -> Text {
-  tab.stored(:local, save_key) else panic("there's a save")
-}
-
 fn what_is_stored(tab: BrowserTab) -> Stored {
-  game = json.try_decode<Memory>(stored_text(tab)) else return :damaged(stored_text(tab))
+  game = json.try_decode<Memory>(stored.text(tab)) else return :damaged(stored.text(tab))
   :game(game.playbook.routines.map(routine => routine.name))
 }
 
@@ -185,10 +179,10 @@ test "whatever happens to the save, a tab with room saves, and nothing is lost w
     model.is_full = round.is_full
     if round.meddling != :nothing {
       // A tab that opens on a damaged save begins a new game.
-      var theirs = json.try_decode<Memory>(stored_text(tab)) else Memory {}
+      var theirs = json.try_decode<Memory>(stored.text(tab)) else Memory {}
       theirs.playbook.save("Theirs {i}", scripts.played([:act(:make_tea)]), 10, 10)
       text = if round.meddling == :damage { "Damage {i}" } else { json.encode(theirs) }
-      tab.store(:local, save_key, text, is_heard: round.is_heard)
+      stored.write(tab, text, is_heard: round.is_heard)
       model.stored = if round.meddling == :damage {
         :damaged(text)
       } else {
@@ -211,7 +205,8 @@ test "whatever happens to the save, a tab with room saves, and nothing is lost w
     }
 
     expect rows(tab) == model.shown
-    expect what_is_stored(tab) == model.stored and model.set_aside.all(text => holds(tab, text))
+    expect what_is_stored(tab) == model.stored
+      and model.set_aside.all(text => stored.all_texts(tab).has(text))
     expect tab.texts(css(".toast[data-kind=warning]")).reversed()
       == model.notices.map(text => "{text} ×")
   }

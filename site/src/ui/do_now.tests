@@ -4,6 +4,7 @@ import ../player {
   all_four, block, choose, is_inside, lived_steps, notices, open_game, open_with_four_routines,
   rework, slide, starts, ticked, time,
 }
+import ../stored
 
 with test_tabs
 
@@ -84,10 +85,9 @@ test "a routine that begins with a walk starts from wherever that walk can be ta
 
 // Presses a button that has to change nothing, and returns the reason that's given.
 fn refusal(tab: BrowserTab, name: Str) -> List<Text> {
-  before = (tab.texts(css(".controls, .here, .lanes")), tab.stored(:local, "butter-side-up"))
+  before = (tab.texts(css(".controls, .here, .lanes")), stored.text(tab))
   tab.click("Do it now: {name}")
-  expect (tab.texts(css(".controls, .here, .lanes")), tab.stored(:local, "butter-side-up"))
-    == before
+  expect (tab.texts(css(".controls, .here, .lanes")), stored.text(tab)) == before
   notices(tab)
 }
 
@@ -242,16 +242,10 @@ test "a double click does a routine once" {
 
 test "a tab that has missed another's changes keeps them, and goes by the routine as it now is" {
   set_time_limit(120s)
-  other = open_with_four_routines()
-  before = other.stored(:local, "butter-side-up") else panic("there's a save")
-  rework(other, "Shoe", ["8:16 Swap a roll for the shoe", "Trim all before"])
-  other.click("Forget Door")
-  after = other.stored(:local, "butter-side-up") else panic("there's a save")
-  other.store(:local, "butter-side-up", before)
-  other.close()
-
-  tab = open_game()
-  tab.store(:local, "butter-side-up", after, is_heard: false)
+  tab = open_with_four_routines()
+  theirs = ["Edit Shoe", "8:16 Swap a roll for the shoe", "Trim all before", "Close", "Forget Door"]
+  stored.change_elsewhere(tab, theirs, is_heard: false)
+  after = stored.text(tab)
   if each(true, false) {
     do_now(tab, "Shoe")
     expect block(tab, "Shoe") == "3 from 8:11, 1 stopped"
@@ -259,7 +253,7 @@ test "a tab that has missed another's changes keeps them, and goes by the routin
   } else {
     do_now(tab, "Door")
     expect notices(tab) == ["Another tab has just removed that routine."]
-    expect time(tab) == "8:10" and tab.stored(:local, "butter-side-up") == after
+    expect time(tab) == "8:10" and stored.text(tab) == after
   }
 }
 

@@ -1,10 +1,9 @@
-import json
 import test_tabs { BrowserTab, css }
-import ../rules/memory { Memory }
 import ../player {
   block, choose, is_inside, lived_steps, open_with_four_routines, rework, rows, slide, starts,
   tab_to, time,
 }
+import ../stored
 
 with test_tabs
 
@@ -16,9 +15,9 @@ fn chosen(tab: BrowserTab) -> List<Text> { tab.texts(css(".steps label:has(:chec
 
 // Clicks an edit that has to change nothing, and returns the reason that's given.
 fn refusal(tab: BrowserTab, target: Str) -> Text {
-  before = (steps(tab), tab.stored(:local, "butter-side-up"))
+  before = (steps(tab), stored.text(tab))
   tab.click(target)
-  expect (steps(tab), tab.stored(:local, "butter-side-up")) == before
+  expect (steps(tab), stored.text(tab)) == before
   tab.texts(css(".refusal"))[0]
 }
 
@@ -225,19 +224,23 @@ test "two tabs that edit one routine each see it as it now is" {
   expect one.is_visible("Undo") and not other.is_visible("Undo")
 }
 
-// A tab that's frozen misses another's write.
 test "a tab that has missed a change never writes the old routine back" {
   set_time_limit(120s)
   is_forgotten = each(true, false)
   tab = open_with_four_routines()
   for target in ["Edit Shoe", "8:18 Give Juno her shoe", "Add a wait before"] { tab.click(target) }
 
-  var theirs = json.decode<Memory>(tab.stored(:local, "butter-side-up") else "")
-  if is_forgotten { theirs.playbook.forget(1) } else { theirs.playbook.move(1, 12) }
-  tab.store(:local, "butter-side-up", json.encode(theirs), is_heard: false)
+  theirs: List<Text> = if is_forgotten {
+    ["Forget Shoe"]
+  } else {
+    ["Start Shoe earlier", "Start Shoe earlier"]
+  }
+
+  stored.change_elsewhere(tab, theirs, is_heard: false)
+  after = stored.text(tab)
 
   tab.click(each("Split before", "Rename", "Undo"))
-  expect tab.stored(:local, "butter-side-up") == json.encode(theirs) and not tab.is_visible("Undo")
+  expect stored.text(tab) == after and not tab.is_visible("Undo")
   if is_forgotten {
     expect tab.count(css("dialog")) == 0 and tab.is_visible(gone)
   } else {

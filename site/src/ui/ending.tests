@@ -1,5 +1,6 @@
 import test_tabs { css, wait }
 import ../player { choose, open_game, time }
+import ../stored
 
 with test_tabs
 
@@ -46,7 +47,7 @@ test "a second Tuesday that's played the same way reads the same, but has no new
 
 test "skipping to 8:40 leaves the same diary and the same save as letting the clock run" {
   set_time_limit(120s)
-  var results = List<(List<Text>, Text?)>()
+  var results = List<(List<Text>, Text)>()
   for button in ["Skip to 8:40", "Let it run"] {
     tab = test_tabs.open_tab("/", browser: button)
     tab.set_frame_rate(4)
@@ -55,11 +56,11 @@ test "skipping to 8:40 leaves the same diary and the same save as letting the cl
     while time(tab) != "8:40" { choose(tab, button) }
 
     expect tab.count(css(".discovery")) == 2
-    results.push((tab.texts(css(".diary li")), tab.stored(:local, "butter-side-up")))
+    results.push((tab.texts(css(".diary li")), stored.text(tab)))
     tab.close()
   }
 
-  expect results[0] == results[1] and results[0].1 is not none
+  expect results[0] == results[1]
 }
 
 // A reload clears every var, so this covers those in views, and any that are added later.
@@ -73,11 +74,11 @@ test "after a busy morning, waking shows just what a reload does, and changes no
     choose(tab, target)
   }
 
-  saved = tab.stored(:local, "butter-side-up")
+  saved = stored.text(tab)
   tab.click("Wake up again")
   tab.hover(css("h1"))  // A room shows how far it is while the pointer's left over it.
   wait(1m)
-  expect saved is not none and tab.stored(:local, "butter-side-up") == saved
+  expect stored.text(tab) == saved
   expect tab.count(css(".routine")) == 4 and tab.is_visible("Tuesday no. 10")
   woken = tab.screen()
   tab.reload()

@@ -1,5 +1,6 @@
 import test_tabs { BrowserTab, css }
 import ../player { block, choose, open_with_four_routines, open_with_routines, rework, rows }
+import ../stored
 
 with test_tabs
 
@@ -158,27 +159,11 @@ test "a routine that has begun isn't said to wait, and a warning comes before wa
   expect tab.texts(css(".remark")) == ["You took over.", waits]
 }
 
-fn save_in(tab: BrowserTab) -> Text? { tab.stored(:local, "butter-side-up") }
-
-// Opens a tab on the four routines, and then stores what those clicks make of them elsewhere.
-fn open_before(browser: Str, their_clicks: [Str], is_heard: Bool) -> BrowserTab {
-  other = open_with_four_routines()
-  before = save_in(other)
-  for target in their_clicks { other.click(target) }
-
-  after = save_in(other)
-  other.close()
-  tab = test_tabs.open_blank_tab(browser: browser)
-  tab.store(:local, "butter-side-up", before)
-  tab.visit("/")
-  tab.store(:local, "butter-side-up", after, is_heard: is_heard)
-  tab
-}
-
 const trim_shoe: List<Text> = ["Edit Shoe", "8:16 Swap a roll for the shoe", "Trim all after"]
 
 test "Undo brings a routine back as it was when it was forgotten, in a tab that had missed a trim" {
-  tab = open_before("behind", trim_shoe, false)
+  tab = open_with_four_routines()
+  stored.change_elsewhere(tab, trim_shoe, is_heard: false)
   expect block(tab, "Shoe") == "5 from 8:14"
   for target in ["Forget Shoe", "Undo"] { tab.click(target) }
 
@@ -203,9 +188,10 @@ test "whatever is done in a routine's row, a tab that missed a change saves what
     ["right"],
     ["Do it now: Shoe"],
   )
-  var saves = List<Text?>()
+  var saves = List<Text>()
   for is_heard in [true, false] {
-    tab = open_before("heard: {is_heard}", theirs, is_heard)
+    tab = open_with_four_routines()
+    stored.change_elsewhere(tab, theirs, is_heard: is_heard)
     for press in presses {
       if press is "left" | "right" {
         tab.press_in("Start of Shoe", press)
@@ -214,7 +200,7 @@ test "whatever is done in a routine's row, a tab that missed a change saves what
       }
     }
 
-    saves.push(save_in(tab))
+    saves.push(stored.text(tab))
     tab.close()
   }
 
@@ -222,7 +208,8 @@ test "whatever is done in a routine's row, a tab that missed a change saves what
 }
 
 test "forgetting a routine that another tab has already forgotten offers no Undo" {
-  tab = open_before("behind", ["Forget Shoe"], false)
+  tab = open_with_four_routines()
+  stored.change_elsewhere(tab, ["Forget Shoe"], is_heard: false)
   tab.click("Forget Shoe")
   expect tab.is_visible("Another tab has just removed that routine.") and not tab.is_visible("Undo")
   expect rows(tab) == ["Door", "Ladder", "Parcel"]
