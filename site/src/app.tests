@@ -1,6 +1,5 @@
 import test_tabs { css, wait }
 import ./player { choose, idle_until, open_game, time }
-import ./stored
 
 with test_tabs
 
@@ -108,14 +107,6 @@ test "a new player can learn enough on one Tuesday to win by hand on the next" {
   for target in winning { choose(tab, target) }
 
   expect tab.is_visible("Take a bow") and tab.is_visible("Tuesday no. 2")
-}
-
-test "a damaged save gives a new game" {
-  tab = open_game()
-  stored.write(tab, `{"playbook":{"routines":[{"id":1,"name":"x","steps":[],"start":99}]}}`)
-  tab.reload()
-  tab.click("Wake up")
-  expect tab.count(css(".routine")) == 0 and time(tab) == "8:10"
 }
 
 test "clicking at random breaks nothing" {

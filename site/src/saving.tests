@@ -1,17 +1,36 @@
-// The save, when storage is full, or something other than this tab changes it.
+// The save, when storage is full or another tab changes it. Damage is in damaged_save.tests, though
+// the sessions at the end of this file mix all three.
 import json
 import random
 import test_tabs { BrowserTab, css, wait }
 import ./rules/memory { Memory }
 import ./rules/scripts
-import ./player { all_four, choose, open_game, open_with_four_routines, rename, rows, time }
-import ./stored
+import ./player { choose, open_game, open_with_four_routines, rename, rows, time }
+import ./stored { not_replaced, takes_place }
 
 with test_tabs
 
-const takes_place = "Your saved game couldn’t be read, so the game in this tab takes its place. The old text is kept in this browser."
-const not_replaced = "Your saved game couldn’t be read, and the game in this tab couldn’t be stored in its place, so a reload may lose it. The old text is kept in this browser."
 const changes_lost = "Another tab has saved its game, so this tab’s unsaved changes were lost."
+
+test "two tabs have a morning each, and pool what they learn" {
+  (one, other) = (open_game(), open_game())
+  one.click("Go to Juno’s room")
+  other.click("Go to the first landing")
+  one.click("Read the science project")
+  other.click("Pat Biscuit")
+  one.click("Wait a minute")
+  expect (time(one), time(other)) == ("8:13", "8:12")
+  expect one.is_visible("Notebook · 2 of 17") and other.is_visible("Notebook · 2 of 17")
+}
+
+test "the game can still be played if the browser won't save it" {
+  tab = open_game()
+  tab.set_storage_full(true)
+  choose(tab, "Go to Juno’s room")
+  tab.click("Read the science project")
+  tab.click("Talk to Juno")
+  expect tab.is_visible("Notebook · 2 of 17")
+}
 
 test "a tab that couldn't save gives way to another tab's save, says so, and saves again" {
   set_time_limit(120s)
@@ -62,57 +81,6 @@ test "a tab that couldn't save stores its game if room is made by removing the s
   expect not tab.is_visible(changes_lost)
   tab.reload()
   expect rows(tab) == ["Boot", "Hatch", "Ladder", "Parcel"]
-}
-
-// Returns the text that's left.
-fn cut_save_short(tab: BrowserTab) -> Text {
-  cut = stored.text(tab).first_bytes(90)
-  stored.write(tab, cut)
-  cut
-}
-
-fn expect_whole_game(tab: BrowserTab) {
-  expect tab.is_visible("Notebook · 17 of 17") and rows(tab) == all_four
-}
-
-test "a game that's said to take a damaged save's place is there after a reload, or in a new tab" {
-  set_time_limit(120s)
-  tab = open_with_four_routines()
-  cut = cut_save_short(tab)
-  expect tab.is_visible(takes_place)
-  if each(true, false) {
-    tab.reload()
-  } else {
-    tab.click("Make tea")
-    other = open_game()
-    other.click("Skip to 8:40")
-    expect_whole_game(other)
-  }
-
-  expect_whole_game(tab)
-  expect stored.all_texts(tab).has(cut)
-}
-
-test "a game that there's no room for isn't said to take a damaged save's place" {
-  tab = open_with_four_routines()
-  tab.set_storage_full(true)
-  cut = cut_save_short(tab)
-  expect tab.is_visible(not_replaced)
-    and not tab.is_visible(takes_place)
-    and stored.all_texts(tab).has(cut)
-
-  tab.set_storage_full(false)
-  tab.click("Make tea")
-  tab.reload()
-  expect_whole_game(tab)
-  expect stored.all_texts(tab).has(cut)
-}
-
-test "with two tabs open, a damaged save is replaced, and both keep the game" {
-  (one, other) = (open_with_four_routines(), open_game())
-  cut = cut_save_short(one)
-  expect [one, other].any(tab => tab.is_visible(takes_place)) and stored.all_texts(one).has(cut)
-  for tab in [one, other, open_game()] { expect_whole_game(tab) }
 }
 
 // What README.md's rules say a tab and the browser hold, as the names of the routines.

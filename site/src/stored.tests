@@ -4,6 +4,13 @@ import test_tabs { BrowserTab, open_blank_tab }
 // This isn't taken from the page's code, since it's where players already have their saves.
 const save_key = "butter-side-up"
 
+// What the page says about a save that can't be read.
+pub const new_game_begun =
+  "Your saved game couldn’t be read, so a new one has begun. The old text is kept in this browser."
+
+pub const takes_place = "Your saved game couldn’t be read, so the game in this tab takes its place. The old text is kept in this browser."
+pub const not_replaced = "Your saved game couldn’t be read, and the game in this tab couldn’t be stored in its place, so a reload may lose it. The old text is kept in this browser."
+
 pub fn text(tab: BrowserTab) -> Text { tab.stored(:local, save_key) else panic("there's a save") }
 
 // The first save that was set aside because it couldn't be read.

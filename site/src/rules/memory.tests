@@ -74,7 +74,11 @@ test "each hint leads to its clue" {
 fn save_with(first_id: Int, second_id: Int, next_id: Int) -> Memory? {
   rest = `"name":"Tea","steps":[{"deed":"make_tea","place":"home"}],"start":10,"is_placed":true`
   listed = "[\{\"id\":{first_id},{rest}},\{\"id\":{second_id},{rest}}]"
-  json.try_decode<Memory>("\{\"playbook\":\{\"routines\":{listed},\"next_id\":{next_id}}}")
+
+  // A save that has every field is read in another way than one that lacks some.
+  knowledge =
+    each("", `"knowledge":{"clues":[],"sightings":[],"tuesdays_lived":0,"winning_steps":[]},`)
+  from_text("\{{knowledge}\"playbook\":\{\"routines\":{listed},\"next_id\":{next_id}}}")
 }
 
 test "a save is read, unless two routines share an id or the next one would" {

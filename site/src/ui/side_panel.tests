@@ -41,26 +41,6 @@ test "a hint stays hidden until it's asked for, and moves on once it has been fo
   expect tab.is_visible("Try warning Mr Pell.")
 }
 
-test "two tabs have a morning each, and pool what they learn" {
-  (one, other) = (open_game(), open_game())
-  one.click("Go to Juno’s room")
-  other.click("Go to the first landing")
-  one.click("Read the science project")
-  other.click("Pat Biscuit")
-  one.click("Wait a minute")
-  expect (time(one), time(other)) == ("8:13", "8:12")
-  expect one.is_visible("Notebook · 2 of 17") and other.is_visible("Notebook · 2 of 17")
-}
-
-test "the game can still be played if the browser won't save it" {
-  tab = open_game()
-  tab.set_storage_full(true)
-  choose(tab, "Go to Juno’s room")
-  tab.click("Read the science project")
-  tab.click("Talk to Juno")
-  expect tab.is_visible("Notebook · 2 of 17")
-}
-
 test "at every minute, the panel suggests a room just when there's one to walk to" {
   set_time_limit(120s)
 
@@ -84,50 +64,4 @@ test "at every minute, the panel suggests a room just when there's one to walk t
   }
 
   expect stuck_with_nothing_to_do > 0
-}
-
-const gus_rule = "only once he has put it away himself"
-
-fn talk_to_gus() -> test_tabs.BrowserTab {
-  tab = open_game()
-  for target in ["Go to the lobby", "Talk to Gus"] { choose(tab, target) }
-
-  tab
-}
-
-test "the note and the refusal both say that Gus has to put the ladder away himself" {
-  set_time_limit(120s)
-  tab = talk_to_gus()
-  expect tab.has_text(css(".discovery"), gus_rule)
-  idle_until(tab, "8:18")
-  for target in [
-    "Take the ladder",
-    "Go to the boiler room",
-    "Stand the ladder up",
-    "Go to your flat",
-    "Make tea",
-    "Go to the boiler room",
-  ] {
-    choose(tab, target)
-  }
-
-  expect time(tab) == "8:26"
-  expect tab.texts(css("p.deed", showing: "Trade tea"))
-    == ["Trade tea for the ladder Gus lends the ladder {gus_rule}."]
-}
-
-test "Gus trades at 8:33 if he's left to put the ladder away" {
-  set_time_limit(120s)
-  tab = talk_to_gus()
-  choose(tab, "Go to your flat")
-  idle_until(tab, "8:25")
-  for target in ["Make tea", "Go to the boiler room"] { choose(tab, target) }
-
-  while tab.count(css("button.deed", text: "Trade tea for the ladder")) == 0 {
-    tab.click("Wait a minute")
-  }
-
-  expect time(tab) == "8:33"
-  tab.click("Trade tea for the ladder")
-  expect tab.texts(css(".carried-things b")) == ["the ladder"]
 }

@@ -1,14 +1,13 @@
+// A save that can't be read, whether the page opens on it or it's damaged in the middle of a game.
 import json
 import test_tabs { BrowserTab, css, open_tab, wait }
-import ./rules/memory { Knowledge }
+import ./rules/clues { Clue }
+import ./rules/memory { Knowledge, Memory }
 import ./rules/scripts
-import ./player
-import ./stored { open_with_save }
+import ./player { all_four, open_game, open_with_four_routines, rows, time }
+import ./stored { new_game_begun, not_replaced, open_with_save, takes_place }
 
 with test_tabs
-
-const new_game_notice =
-  "Your saved game couldn’t be read, so a new one has begun. The old text is kept in this browser."
 
 // This has four clues and two routines.
 fn sound_save() -> Text {
@@ -22,19 +21,22 @@ fn sound_save() -> Text {
 
 fn damaged_save() -> Text { sound_save().replace(`"start":28`, `"start":44`) }
 
-test "a damaged save is announced until that's dismissed, and its text is kept" {
-  tab = open_with_save(damaged_save())
-  expect tab.is_visible(new_game_notice) and tab.is_visible("It’s always Tuesday.")
+test "a damaged save gives a new game, is announced until that's dismissed, and its text is kept" {
+  text =
+    each(damaged_save(), `{"playbook":{"routines":[{"id":1,"name":"x","steps":[],"start":99}]}}`)
+  tab = open_with_save(text)
+  expect tab.is_visible(new_game_begun) and tab.is_visible("It’s always Tuesday.")
   tab.click("Wake up")
   wait(10m)
-  expect tab.is_visible(new_game_notice) and tab.is_visible("Notebook · 0 of 17")
+  expect tab.is_visible(new_game_begun) and tab.is_visible("Notebook · 0 of 17")
+  expect rows(tab) == [] and time(tab) == "8:10"
 
   tab.click("Dismiss")
   tab.click("Skip to 8:40")
   expect tab.count(css(".toast")) == 0
   tab.reload()
   expect tab.count(css(".toast")) == 0
-  expect stored.unread_text(tab) == damaged_save()
+  expect stored.unread_text(tab) == text
 }
 
 test "a first visit has no notice, and nor has a sound save" {
@@ -55,7 +57,7 @@ test "every kind of damage is announced, even if there's no room to save" {
   tab.set_storage_full(true)
   for target in ["Wake up", "Skip to 8:40"] { tab.click(target) }
 
-  expect tab.is_visible(new_game_notice) and tab.count(css(".toast")) == 1
+  expect tab.is_visible(new_game_begun) and tab.count(css(".toast")) == 1
   expect stored.all_texts(tab).has(text)
 }
 
@@ -82,7 +84,7 @@ test "whichever field's name is damaged, an open tab keeps the whole game" {
 
 test "a save with a field to spare still opens, since a later version may have written it" {
   tab = open_with_save(sound_save().replace(`"routines"`, `"later":1,"routines"`))
-  expect tab.count(css(".toast")) == 0 and player.rows(tab) == ["Chore 14", "Chore 28"]
+  expect tab.count(css(".toast")) == 0 and rows(tab) == ["Chore 14", "Chore 28"]
 }
 
 test "whatever sets a save aside in the middle of a game says so, each time" {
@@ -97,18 +99,17 @@ test "whatever sets a save aside in the middle of a game says so, each time" {
     ["Undo"],
     ["Help", "Start afresh…", "Forget it all"],
   )
-  notice = "Your saved game couldn’t be read, so the game in this tab takes its place. The old text is kept in this browser."
   tab = open_with_save(sound_save())
   stored.write(tab, "first", is_heard: is_heard)
   tab.click("Forget Chore 14")
-  expect tab.is_visible(notice) and tab.is_visible("Notebook · 4 of 17")
+  expect tab.is_visible(takes_place) and tab.is_visible("Notebook · 4 of 17")
   tab.click(css(".toast[data-kind=warning] button"))
-  expect not tab.is_visible(notice)
+  expect not tab.is_visible(takes_place)
 
   stored.write(tab, "second", is_heard: is_heard)
   for target in targets { tab.click(target) }
 
-  expect tab.is_visible(notice) and tab.count(css(".toast[data-kind=warning]")) == 1
+  expect tab.is_visible(takes_place) and tab.count(css(".toast[data-kind=warning]")) == 1
   expect stored.all_texts(tab)[1..] == ["first", "second"]
 }
 
@@ -119,4 +120,55 @@ test "the notice stays through a performance" {
     tab.click(target)
     expect tab.has_text(css(".toast"), "couldn’t be read")
   }
+}
+
+// Returns the text that's left.
+fn cut_save_short(tab: BrowserTab) -> Text {
+  cut = stored.text(tab).first_bytes(90)
+  stored.write(tab, cut)
+  cut
+}
+
+fn expect_whole_game(tab: BrowserTab) {
+  expect tab.is_visible("Notebook · 17 of 17") and rows(tab) == all_four
+}
+
+test "a game that's said to take a damaged save's place is there after a reload, or in a new tab" {
+  set_time_limit(120s)
+  tab = open_with_four_routines()
+  cut = cut_save_short(tab)
+  expect tab.is_visible(takes_place)
+  if each(true, false) {
+    tab.reload()
+  } else {
+    tab.click("Make tea")
+    other = open_game()
+    other.click("Skip to 8:40")
+    expect_whole_game(other)
+  }
+
+  expect_whole_game(tab)
+  expect stored.all_texts(tab).has(cut)
+}
+
+test "a game that there's no room for isn't said to take a damaged save's place" {
+  tab = open_with_four_routines()
+  tab.set_storage_full(true)
+  cut = cut_save_short(tab)
+  expect tab.is_visible(not_replaced)
+    and not tab.is_visible(takes_place)
+    and stored.all_texts(tab).has(cut)
+
+  tab.set_storage_full(false)
+  tab.click("Make tea")
+  tab.reload()
+  expect_whole_game(tab)
+  expect stored.all_texts(tab).has(cut)
+}
+
+test "with two tabs open, a damaged save is replaced, and both keep the game" {
+  (one, other) = (open_with_four_routines(), open_game())
+  cut = cut_save_short(one)
+  expect [one, other].any(tab => tab.is_visible(takes_place)) and stored.all_texts(one).has(cut)
+  for tab in [one, other, open_game()] { expect_whole_game(tab) }
 }
