@@ -4,7 +4,7 @@ import test_tabs { BrowserTab, css, open_tab, wait }
 import ./rules/clues { Clue }
 import ./rules/memory { Knowledge, Memory }
 import ./rules/scripts
-import ./player { all_four, open_game, open_with_four_routines, rows, time }
+import ./player { all_four, notices, open_game, open_with_four_routines, rows, time }
 import ./stored { new_game_begun, not_replaced, open_with_save, takes_place }
 
 with test_tabs
@@ -20,6 +20,10 @@ fn sound_save() -> Text {
 }
 
 fn damaged_save() -> Text { sound_save().replace(`"start":28`, `"start":44`) }
+
+fn expect_whole_game(tab: BrowserTab) {
+  expect tab.is_visible("Notebook · 17 of 17") and rows(tab) == all_four
+}
 
 test "a damaged save gives a new game, is announced until that's dismissed, and its text is kept" {
   text =
@@ -87,6 +91,28 @@ test "a save with a field to spare still opens, since a later version may have w
   expect tab.count(css(".toast")) == 0 and rows(tab) == ["Chore 14", "Chore 28"]
 }
 
+fn reload_with(tab: BrowserTab, save: Str) {
+  stored.write(tab, save, is_heard: false)
+  tab.reload()
+}
+
+test "a save that lacks a field opens, unless it also has one to spare" {
+  tab = open_with_four_routines()
+  whole = stored.text(tab)
+  reload_with(tab, "\{\"playbook\":{json.encode(scripts.four_routines())}}")
+  expect notices(tab) == [] and rows(tab) == all_four and tab.is_visible("Notebook · 0 of 17")
+
+  lacking = whole.replace(`"sightings":[],`, "").replace(`,"winning_steps":[]`, "")
+  expect not lacking.contains("sightings") and not lacking.contains("winning_steps")
+  reload_with(tab, lacking)
+  expect notices(tab) == []
+  expect_whole_game(tab)
+
+  reload_with(tab, lacking.replace(`"playbook"`, `"later":1,"playbook"`))
+  expect notices(tab) == [new_game_begun] and rows(tab) == []
+  expect tab.is_visible("It’s always Tuesday.")
+}
+
 test "whatever sets a save aside in the middle of a game says so, each time" {
   set_time_limit(120s)
   is_heard = each(true, false)  // A tab that's frozen misses another's write.
@@ -127,10 +153,6 @@ fn cut_save_short(tab: BrowserTab) -> Text {
   cut = stored.text(tab).first_bytes(90)
   stored.write(tab, cut)
   cut
-}
-
-fn expect_whole_game(tab: BrowserTab) {
-  expect tab.is_visible("Notebook · 17 of 17") and rows(tab) == all_four
 }
 
 test "a game that's said to take a damaged save's place is there after a reload, or in a new tab" {

@@ -53,6 +53,10 @@ pub fn starts(tab: BrowserTab) -> List<Text> { tab.texts(css(".routine time")) }
 
 pub fn ticked(tab: BrowserTab) -> List<Text> { tab.texts(css(".routine:has(:checked) .name")) }
 
+pub fn remarks(tab: BrowserTab, name: Str) -> List<Text> {
+  tab.texts(css(".routine:has([aria-label='Run {name}']) .remark"))
+}
+
 // Today's steps from that minute on, such as "8:10 Make tea".
 pub fn lived_steps(tab: BrowserTab, from: Int = 10) -> List<Text> {
   count = tab.count(css(".lived .cell")) - (from - 10)

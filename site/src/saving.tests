@@ -5,7 +5,9 @@ import random
 import test_tabs { BrowserTab, css, wait }
 import ./rules/memory { Memory }
 import ./rules/scripts
-import ./player { choose, open_game, open_with_four_routines, rename, rows, time }
+import ./player {
+  choose, notices, open_game, open_with_four_routines, rename, rows, starts, ticked, time,
+}
 import ./stored { not_replaced, takes_place }
 
 with test_tabs
@@ -32,6 +34,19 @@ test "the game can still be played if the browser won't save it" {
   expect tab.is_visible("Notebook · 2 of 17")
 }
 
+test "a tick and a move that there's no room for get one notice, and are stored with the next save" {
+  tab = open_with_four_routines()
+  tab.set_storage_full(true)
+  for target in ["Run Door", "Start Parcel later"] { tab.click(target) }
+
+  expect tab.is_visible("Your changes couldn't be saved on this device.") and notices(tab) == []
+  tab.set_storage_full(false)
+  tab.click("Make tea")
+  tab.reload()
+  expect ticked(tab) == ["Shoe", "Ladder", "Parcel"]
+  expect starts(tab) == ["8:14", "8:24", "8:28", "8:38"]
+}
+
 test "a tab that couldn't save gives way to another tab's save, says so, and saves again" {
   set_time_limit(120s)
   has_other_saved = each(true, false)
@@ -54,6 +69,22 @@ test "a tab that couldn't save gives way to another tab's save, says so, and sav
   expect one.is_visible("Take a bow") and not one.screen().contains("couldn")
   one.reload()
   expect rows(one) == first_two + ["Steps", "Parcel"] and one.is_visible("Your winning morning")
+}
+
+test "of two tabs that couldn't save, the first to do so wins, and only the other says that it lost" {
+  set_time_limit(120s)
+  (one, other) = (open_with_four_routines(), open_game())
+  for tab in [one, other] { tab.set_storage_full(true) }
+
+  rename(one, "Shoe", "Boot")
+  rename(other, "Door", "Hatch")
+  expect rows(one) == ["Boot", "Door", "Ladder", "Parcel"]
+  expect rows(other) == ["Shoe", "Hatch", "Ladder", "Parcel"]
+  for tab in [one, other] { tab.set_storage_full(false) }
+
+  one.click("Make tea")
+  expect rows(one) == ["Boot", "Door", "Ladder", "Parcel"] and rows(other) == rows(one)
+  expect other.is_visible(changes_lost) and not one.is_visible(changes_lost)
 }
 
 test "today's steps stay when unsaved changes are lost, and a routine that's under way goes on" {

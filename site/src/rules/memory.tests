@@ -86,3 +86,16 @@ test "a save is read, unless two routines share an id or the next one would" {
   expect save_with(1, 1, 2) is none
   expect save_with(1, 2, 2) is none
 }
+
+test "a save that a player already has is read, and is written back to the letter" {
+  text = [
+    `{"knowledge":{"clues":["boiler_kick"],`,
+    `"sightings":[{"scene":"pell_listens","minute":22,"place":"top_landing"}],`,
+    `"tuesdays_lived":2,"winning_steps":[{"deed":"wait","place":"home"}]},`,
+    `"playbook":{"routines":[{"id":3,"name":"Tea","steps":[{"deed":"make_tea","place":"home"}],`,
+    `"start":12,"is_placed":false}],"next_id":5}}`,
+  ].join("")
+  saved = from_text(text) else panic("it can be read")
+  expect saved.playbook.routines.size == 1 and saved.playbook.plan().is_empty()
+  expect json.encode(saved) == text
+}

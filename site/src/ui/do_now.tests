@@ -203,6 +203,17 @@ test "it's refused if another is due sooner, or as soon and in a higher row, and
   skip_to_win(tab)
 }
 
+test "of two routines that are in the way, the refusal names the sooner" {
+  tab = open_with_four_routines()
+  slide(tab, "Shoe", -2)
+  slide(tab, "Door", -13)
+  expect refusal(tab, "Parcel") == ["“Door” starts at 8:11 and is in the way, so untick it first."]
+  for target in ["Dismiss", "Run Door"] { tab.click(target) }
+
+  expect refusal(tab, "Parcel") == ["“Shoe” starts at 8:12 and is in the way, so untick it first."]
+  expect time(tab) == "8:10" and starts(tab) == ["8:12", "8:11", "8:28", "8:37"]
+}
+
 test "after one press is refused, another that would start sooner goes ahead" {
   tab = open_with_four_routines()
   choose(tab, "Wait until 8:12")

@@ -66,6 +66,23 @@ test "four routines that are joined into one make the same morning, after a relo
   expect usual.size == 30 and lived_steps(tab) == usual and tab.is_visible("Take a bow")
 }
 
+test "a join passes over an unticked routine, which it then overlaps" {
+  tab = open_with_four_routines()
+  for target in ["Run Door", "Edit Shoe"] { tab.click(target) }
+
+  expect tab.has_text(css(".guide"), "The next routine is “Ladder”.")
+  tab.click(join)
+  expect block(tab, "Shoe") == "21 from 8:14"
+  expect steps(tab)[5..13] == List.filled_by(8, i => "8:{19 + i} Wait in Juno’s room")
+  expect steps(tab)[13] == "8:27 Walk to the lobby"
+  for target in ["Close", "Run Door"] { tab.click(target) }
+
+  expect player.remarks(tab, "Door") == ["Overlaps “Shoe”."]
+  tab.click("Skip to 8:40")
+  expect tab.is_visible("Butter side down.")
+  expect tab.texts(css(".first-stop p")) == ["“Door” stopped at 8:24: You were busy with “Shoe”."]
+}
+
 test "a routine that has stopped is renamed and split, and that same morning is won" {
   set_time_limit(120s)
   tab = open_with_four_routines()

@@ -154,3 +154,16 @@ test "an ending names no stop if there was none, or if the morning was won all t
   tab.click("Skip to 8:40")
   expect tab.count(css(".first-stop")) == 0
 }
+
+test "a near miss says whether it was the jog or the height that was wrong, and names no stop" {
+  set_time_limit(120s)
+  tab = player.open_with_four_routines()
+  for target in ["Run Parcel", "Skip to 8:40"] { tab.click(target) }
+
+  expect tab.texts(css(".ending p"))
+    == ["The height was right, but he was jogged. The toast made two and a half turns."]
+  for target in ["Run Parcel", "Run Ladder", "Wake up again", "Skip to 8:40"] { tab.click(target) }
+
+  expect tab.texts(css(".ending p"))
+    == ["Nothing jogged him, but it didn’t have far enough to fall. The toast made half a turn."]
+}

@@ -1,5 +1,7 @@
 import test_tabs { BrowserTab, css }
-import ../player { block, choose, open_with_four_routines, open_with_routines, rework, rows }
+import ../player {
+  block, choose, open_with_four_routines, open_with_routines, remarks, rework, rows, starts,
+}
 import ../stored
 
 with test_tabs
@@ -26,6 +28,19 @@ test "a gap that's too short for the walk is marked" {
   choose(tab, "Let it run")
   expect tab.texts(css(".why"))
     == ["You need to be in the boiler room, but you’re on the first landing."]
+}
+
+test "the arrows stop at each end of the morning, and the rows say what no longer fits" {
+  tab = open_with_four_routines()
+  for (arrow, presses) in [("Shoe earlier", 5), ("Ladder later", 6), ("Parcel later", 3)] {
+    for _ in 0..presses { tab.click("Start {arrow}") }
+  }
+
+  expect starts(tab) == ["8:10", "8:24", "8:33", "8:39"]
+  tab.reload()
+  expect starts(tab) == ["8:10", "8:24", "8:33", "8:39"]
+  expect remarks(tab, "Shoe") == ["Needs 2 minutes to walk here."]
+  expect remarks(tab, "Parcel") == ["Overlaps “Ladder”."]
 }
 
 test "a block goes where it's dragged, unless the drag is called off" {

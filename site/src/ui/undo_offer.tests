@@ -50,6 +50,25 @@ test "only the latest edit is offered, and neither a refusal nor an unchanged na
   expect rows(tab) == ["Shoe", "Ladder", "Parcel"]
 }
 
+test "the offer says which edit was made, to a wait or by a trim" {
+  tab = open_with_four_routines()
+  for target in ["Edit Ladder", "8:29 Walk to Juno’s room", "Add a wait before"] {
+    tab.click(target)
+  }
+
+  expect offer(tab) == ["Added a wait to “Ladder”."]
+  for target in ["8:29 Wait in the lobby", "Remove this wait"] { tab.click(target) }
+
+  expect offer(tab) == ["Removed a wait from “Ladder”."]
+  for target in ["8:33 Stand the ladder in Mr Pell’s kitchen", "Trim all after"] {
+    tab.click(target)
+  }
+
+  expect offer(tab) == ["Trimmed “Ladder”."] and block(tab, "Ladder") == "6 from 8:28"
+  tab.click("Undo")
+  expect block(tab, "Ladder") == "7 from 8:28"
+}
+
 test "the offer ends for good when either tab changes a routine that the edit touched" {
   set_time_limit(120s)
   tab = open_and_join()
