@@ -9,8 +9,9 @@ import ./rules/memory { Memory }
 import ./rules/places { Place }
 import ./rules/revisions { Edit, Revision }
 import ./rules/right_away
-import ./rules/routines { Routine }
+import ./rules/routines { Playbook, Routine }
 import ./rules/world { World }
+import ./undo
 
 // What the player has asked for: to get to `goal`, and to let the clock run as far as `until`.
 data Errand { goal: Place? = none, until: Int = 0 }
@@ -30,7 +31,7 @@ live saved = storage.slot(
   save_key,
   Memory {},
   from_text: memory.from_text,
-  on.outside_change: end_undo_if_changed(),
+  on.outside_change: undo.end_if_changed(@playbook),
 )
 
 live other_tabs = storage.watch(save_key, on.outside_change: catch_up())
@@ -40,12 +41,9 @@ var seen_text: Text? = none
 
 var today = Today {}
 
-// This tab's latest edit, for as long as it can be undone.
-pub var undoable: Revision? = none
-
 pub live is_new_player = @saved.value.is_blank()
 pub live knowledge = @saved.value.knowledge
-pub live playbook = @saved.value.playbook
+pub live playbook: Playbook = @saved.value.playbook
 pub live plan = @playbook.plan()
 pub live lived = @today.day.morning
 pub live now = @lived.now()
@@ -140,7 +138,7 @@ pub fn skip_to_end() {
   pause()
   (noted, reported) = (@lived.turns.size, @today.day.reports.size)
   @today.day.skip_to_end(@plan)
-  end_undo_if_run(reported)
+  undo.end_if_run(@today.day, reported)
   for index in noted..@lived.turns.size { _ = take_notes(index) }
 }
 
@@ -190,8 +188,7 @@ pub fn restore_routine(routine: Routine) { change_save(it => it.playbook.restore
 // way.
 pub fn edit_routine(seen: Routine, change: Edit) -> Bool {
   running = @today.day.running
-  revision = change_save(it => revisions.revise(edit it.playbook, seen, change, running))
-  if revision.before != revision.after { @undoable = revision }
+  undo.offer(change_save(it => revisions.revise(edit it.playbook, seen, change, running)))
   not @saved.has_failed
 }
 
@@ -199,19 +196,6 @@ pub fn edit_routine(seen: Routine, change: Edit) -> Bool {
 pub fn undo_edit(revision: Revision) -> Bool {
   change_save(it => revision.undo(edit it.playbook))
   not @saved.has_failed
-}
-
-fn end_undo_if_changed() {
-  if @undoable is some(revision) and not revision.can_undo(@playbook) { @undoable = none }
-}
-
-// A routine that the clock has just run is under way, or has one of the reports after those
-// counted.
-fn end_undo_if_run(reported: Int) {
-  revision = @undoable else return
-  has_begun = @today.day.running is some(routine) and revision.touches(routine.id)
-  has_ended = @today.day.reports[reported..].any(report => revision.touches(report.routine.id))
-  if has_begun or has_ended { @undoable = none }
 }
 
 fn begin(errand: Errand) {
@@ -248,7 +232,7 @@ fn tick(wish: Step) {
   // A walk that a routine interrupts isn't taken up again afterwards.
   if @cue is not none and minute >= @today.errand.until { @today.errand = Errand {} }
   @today.day.advance(@plan, wish)
-  end_undo_if_run(reported)
+  undo.end_if_run(@today.day, reported)
   if @now.minute == minute { return pause() }
 
   has_news = take_notes(@lived.turns.size - 1) or not @fresh_stops.is_empty()
@@ -272,7 +256,7 @@ fn change_save<R: Owned, E>(make_change: pure fn(edit Memory) -> R fails E) -> R
   catch_up()
   answer = @saved.change(make_change)
   @seen_text = Storage.get(:local, save_key)
-  end_undo_if_changed()
+  undo.end_if_changed(@playbook)
   answer
 }
 
@@ -300,7 +284,7 @@ fn give_way_to(theirs: Memory) {
   }
 
   @saved.set(theirs)
-  end_undo_if_changed()
+  undo.end_if_changed(@playbook)
 }
 
 fn replace_damaged_save() {

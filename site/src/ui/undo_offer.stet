@@ -2,10 +2,11 @@
 import widgets/toasts
 import ../game
 import ../rules/revisions { Revision }
+import ../undo
 
 // The box stays when the offer ends, to keep the focus and to announce the next.
 pub view UndoOffer(on.undo) {
-  fn undo(revision: Revision) {
+  fn take_back(revision: Revision) {
     is_stored = game.undo_edit(revision) catch refusal {
       return toasts.show(refusal.explain(), kind: :warning)
     }
@@ -18,10 +19,10 @@ pub view UndoOffer(on.undo) {
   }
 
   <div class="undo-offer" role="status" tabindex="-1">
-    if game.undoable is some(revision) {
+    if undo.offered is some(revision) {
       <p>
         <span>{revision.describe()}</span>
-        <button class="small" on.click={undo(revision)}>"Undo"</button>
+        <button class="small" on.click={take_back(revision)}>"Undo"</button>
       </p>
     }
   </div>
