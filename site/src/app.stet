@@ -7,6 +7,7 @@ import ./art/stage { Stage }
 import ./art/toast { Slice }
 import ./game
 import ./rules/deeds { Step }
+import ./saving
 import ./ui/controls { Controls, Shortcut }
 import ./ui/editor { Editor }
 import ./ui/ending { Ending }
@@ -22,18 +23,18 @@ import ./ui/timeline { Timeline }
 claim never uses Storage.set except [
   game.take_notes, game.save_routine, game.move_routine, game.nudge_routine, game.place_routine,
   game.forget_routine, game.restore_routine, game.edit_routine, game.undo_edit, game.do_now,
-  game.forget_everything, game.catch_up,
+  game.forget_everything, saving.catch_up,
 ]
 
 claim before game.forget_everything() { dialog.confirm returned true }
 
 // No save gets round the check for text that can't be read.
-claim never uses Storage.set except [game.change_save, game.catch_up]
+claim never uses Storage.set except [saving.change, saving.catch_up]
 
 // The clock stands still for each of these.
 type Interlude = welcome | help | saving | performance(winning_steps: List<Step>)
 
-var interlude: Interlude? = if game.is_new_player { :welcome } else { none }
+var interlude: Interlude? = if saving.is_new_player { :welcome } else { none }
 
 fn open(chosen: Interlude) {
   game.pause()
@@ -97,12 +98,12 @@ view TopBar() {
     <button class="ghost icon" aria-label="Help" data-tip="How to play" on.click={open(:help)}>
       <Icon name={icons.circle_question_mark}/>
     </button>
-    if not game.knowledge.winning_steps.is_empty() {
+    if not saving.knowledge.winning_steps.is_empty() {
       <button
         class="ghost icon"
         aria-label="Your winning morning"
         data-tip="Your winning morning"
-        on.click={open(:performance(game.knowledge.winning_steps))}
+        on.click={open(:performance(saving.knowledge.winning_steps))}
       >
         <Icon name={icons.drama}/>
       </button>

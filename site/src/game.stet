@@ -1,16 +1,15 @@
-// The page's state, in two parts: `saved` outlasts 8:40, and `today` doesn't.
-import storage
-import widgets/toasts
+// Today's morning and its clock, and all that the player can do. What outlasts 8:40 is kept by
+// saving.stet.
 import ./rules/clock
 import ./rules/clues { Clue }
 import ./rules/day { Day, Report }
 import ./rules/deeds { Deed, Step }
-import ./rules/memory { Memory }
 import ./rules/places { Place }
 import ./rules/revisions { Edit, Revision }
 import ./rules/right_away
-import ./rules/routines { Playbook, Routine }
+import ./rules/routines { Routine }
 import ./rules/world { World }
+import ./saving
 import ./undo
 
 // What the player has asked for: to get to `goal`, and to let the clock run as far as `until`.
@@ -25,33 +24,16 @@ data Today {
   discoveries: List<Discovery> = [],
 }
 
-const save_key = "butter-side-up"
-
-live saved = storage.slot(
-  save_key,
-  Memory {},
-  from_text: memory.from_text,
-  on.outside_change: undo.end_if_changed(@playbook),
-)
-
-live other_tabs = storage.watch(save_key, on.outside_change: catch_up())
-
-// What was stored when this tab last looked or saved.
-var seen_text: Text? = none
-
 var today = Today {}
 
-pub live is_new_player = @saved.value.is_blank()
-pub live knowledge = @saved.value.knowledge
-pub live playbook: Playbook = @saved.value.playbook
-pub live plan = @playbook.plan()
+pub live plan = saving.playbook.plan()
 pub live lived = @today.day.morning
 pub live now = @lived.now()
 pub live cue = @today.day.cue(@plan)
 pub live fresh_stops = @today.day.fresh_stops()
 pub live first_stop = @today.day.first_stop()
 pub live is_running = @today.is_running
-pub live tuesday_number = @knowledge.tuesday_number(@now)
+pub live tuesday_number = saving.knowledge.tuesday_number(@now)
 pub live can_walk = Place.all.any(place => place != @now.you and can_choose(place))
 
 pub fn clues_found_at(minute: Int) -> List<Clue> {
@@ -73,7 +55,7 @@ pub fn waits_for_next_tuesday(routine: Routine) -> Bool {
   @today.day.waits_for_next_tuesday(routine)
 }
 
-pub fn explain(report: Report) -> Text { @today.day.explain(report, @playbook) }
+pub fn explain(report: Report) -> Text { @today.day.explain(report, saving.playbook) }
 
 // The routine that you'd be late for, if you spent this minute walking to `goal`.
 pub fn missed_by_going(goal: Place) -> Routine? {
@@ -98,7 +80,7 @@ pub fn wake() {
 }
 
 pub fn forget_everything() {
-  change_save(it => it.forget_everything())
+  saving.change(it => it.forget_everything())
   wake()
 }
 
@@ -145,33 +127,33 @@ pub fn skip_to_end() {
 // Returns whether the browser has stored it. This tab has the routine either way.
 pub fn save_routine(name: Str, first: Int, last: Int) -> Bool {
   so_far = @lived
-  change_save(it => it.playbook.save(name, so_far, first, last))
-  not @saved.has_failed
+  saving.change(it => it.playbook.save(name, so_far, first, last))
+  not saving.has_failed
 }
 
 // A routine can't be moved while it's halfway through its steps.
 pub fn move_routine(id: Int, start: Int) {
-  if @today.day.running?.id != id { change_save(it => it.playbook.move(id, start)) }
+  if @today.day.running?.id != id { saving.change(it => it.playbook.move(id, start)) }
 }
 
 // This counts from the saved start, which another tab may have changed.
 pub fn nudge_routine(id: Int, minutes: Int) {
   if @today.day.running?.id == id { return }
-  change_save(it => {
+  saving.change(it => {
     if it.playbook.find(id) is some(routine) { it.playbook.move(id, routine.start + minutes) }
   })
 }
 
 pub fn place_routine(id: Int, is_placed: Bool) {
-  change_save(it => it.playbook.set_placed(id, is_placed))
+  saving.change(it => it.playbook.set_placed(id, is_placed))
 }
 
 // Fails with a refusal, or returns whether the browser has stored the new start and tick. This tab
 // has them either way.
 pub fn do_now(id: Int) -> Bool {
   so_far = @today.day
-  routine = change_save(it => right_away.schedule(edit it.playbook, id, so_far))
-  is_stored = not @saved.has_failed
+  routine = saving.change(it => right_away.schedule(edit it.playbook, id, so_far))
+  is_stored = not saving.has_failed
   @today.day.call_back(routine)
   @today.errand = Errand {}
 
@@ -180,22 +162,22 @@ pub fn do_now(id: Int) -> Bool {
   is_stored
 }
 
-pub fn forget_routine(id: Int) -> Routine? { change_save(it => it.playbook.forget(id)) }
+pub fn forget_routine(id: Int) -> Routine? { saving.change(it => it.playbook.forget(id)) }
 
-pub fn restore_routine(routine: Routine) { change_save(it => it.playbook.restore(routine)) }
+pub fn restore_routine(routine: Routine) { saving.change(it => it.playbook.restore(routine)) }
 
 // Fails with a refusal, or returns whether the browser has stored the edit. This tab has it either
 // way.
 pub fn edit_routine(seen: Routine, change: Edit) -> Bool {
   running = @today.day.running
-  undo.offer(change_save(it => revisions.revise(edit it.playbook, seen, change, running)))
-  not @saved.has_failed
+  undo.offer(saving.change(it => revisions.revise(edit it.playbook, seen, change, running)))
+  not saving.has_failed
 }
 
 // This fails or returns as `edit_routine` does.
 pub fn undo_edit(revision: Revision) -> Bool {
-  change_save(it => revision.undo(edit it.playbook))
-  not @saved.has_failed
+  saving.change(it => revision.undo(edit it.playbook))
+  not saving.has_failed
 }
 
 fn begin(errand: Errand) {
@@ -244,72 +226,11 @@ fn tick(wish: Step) {
 // Returns whether that turn of the morning held a new clue.
 fn take_notes(index: Int) -> Bool {
   so_far = @lived
-  news = change_save(it => it.knowledge.observe(so_far, index))
+  news = saving.change(it => it.knowledge.observe(so_far, index))
   minute = so_far.turns[index].world.minute
   @today.discoveries += news.map(clue => Discovery { minute, clue })
   not news.is_empty()
 }
-
-// A change sets aside any text that can't be read. So look first, since a tab that was frozen
-// won't have heard of it.
-fn change_save<R: Owned, E>(make_change: pure fn(edit Memory) -> R fails E) -> R fails E {
-  catch_up()
-  answer = @saved.change(make_change)
-  @seen_text = Storage.get(:local, save_key)
-  undo.end_if_changed(@playbook)
-  answer
-}
-
-// Deals with whatever else has changed the save. A slot whose save has failed doesn't follow such a
-// change, and saves nothing more until it's `set`.
-fn catch_up() {
-  @saved.read_again()
-  stored = Storage.get(:local, save_key)
-  if stored == @seen_text { return }
-
-  if @saved.has_failed or @saved.is_unreadable {
-    match stored {
-      some(text) if memory.from_text(text) is some(theirs) => give_way_to(theirs)
-      some(_) => replace_damaged_save()
-      none => @saved.set(@saved.value)
-    }
-  }
-
-  @seen_text = Storage.get(:local, save_key)
-}
-
-fn give_way_to(theirs: Memory) {
-  if theirs != @saved.value {
-    warn("Another tab has saved its game, so this tab’s unsaved changes were lost.")
-  }
-
-  @saved.set(theirs)
-  undo.end_if_changed(@playbook)
-}
-
-fn replace_damaged_save() {
-  // A tab that has nothing to store leaves the place to one that may have.
-  if not @is_new_player or @saved.has_failed {
-    // A slot doesn't write a value that it already has, so make a change that no player can see.
-    var replacement = copy @saved.value
-    replacement.playbook.skip_id()
-    @saved.set(replacement)
-  }
-
-  outcome = if @is_new_player {
-    "so a new one has begun"
-  } else if @saved.has_failed {
-    "and the game in this tab couldn’t be stored in its place, so a reload may lose it"
-  } else {
-    "so the game in this tab takes its place"
-  }
-
-  warn("Your saved game couldn’t be read, {outcome}. The old text is kept in this browser.")
-}
-
-fn warn(text: Str) { toasts.show(text, kind: :warning, duration: 0s) }
-
-task look_on_opening { catch_up() }
 
 task run_clock {
   run while @is_running

@@ -3,7 +3,6 @@
 import json
 import random
 import test_tabs { BrowserTab, css, wait }
-import ./rules/memory { Memory }
 import ./rules/scripts
 import ./player {
   choose, notices, open_game, open_with_four_routines, rename, rows, starts, ticked, time,

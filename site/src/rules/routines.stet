@@ -64,6 +64,8 @@ pub fn Playbook.name_of(self, routine: Routine) -> Text {
 
 pub fn Playbook.unused_id(self) -> Int { @next_id }
 
+// Makes a change that no player can see. It's for saving.stet, which has to write a game again when
+// its save is damaged, though Stet's slot writes only a value that has changed.
 pub fn Playbook.skip_id(edit self) {
   claim @routines == old @routines and self != old self
 

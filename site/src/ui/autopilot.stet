@@ -3,11 +3,12 @@ import icons { Icon }
 import ../game
 import ../rules/clock
 import ../rules/day { Cue, Report }
+import ../saving
 import ./editor { EditButton }
 import ./once_button { OnceButton }
 
 pub view Autopilot(cue: Cue) {
-  live name = game.playbook.name_of(cue.routine())
+  live name = saving.playbook.name_of(cue.routine())
 
   <div class="autopilot">
     match cue {
@@ -33,7 +34,7 @@ pub view Autopilot(cue: Cue) {
 }
 
 pub fn stop_headline(report: Report) -> Text {
-  "“{game.playbook.name_of(report.routine)}” stopped at {clock.time(report.minute())}"
+  "“{saving.playbook.name_of(report.routine)}” stopped at {clock.time(report.minute())}"
 }
 
 pub view StopNotice(report: Report) {
@@ -41,7 +42,7 @@ pub view StopNotice(report: Report) {
     <b>{stop_headline(report)}</b>
     <p>"Step {report.done + 1}: {report.routine.steps[report.done].describe()}"</p>
     <p class="why">{game.explain(report)}</p>
-    if game.playbook.find(report.routine.id) is some(routine) {
+    if saving.playbook.find(report.routine.id) is some(routine) {
       <EditButton class="small" routine={routine}/>
     }
   </div>

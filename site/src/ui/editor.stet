@@ -7,12 +7,13 @@ import ../rules/edits { Refusal }
 import ../rules/revisions { Edit }
 import ../rules/routines { Playbook, Routine }
 import ../rules/suggestion
+import ../saving
 import ./once_button { OnceButton }
 import ./undo_offer { UndoOffer }
 
 // Only the id is kept, so the editor always shows the routine as it now is.
 var edited_id: Int? = none
-live edited = if @edited_id is some(id) { game.playbook.find(id) } else { none }
+live edited = if @edited_id is some(id) { saving.playbook.find(id) } else { none }
 pub live is_open = @edited is not none
 
 fn open(routine: Routine) {
@@ -63,11 +64,11 @@ view EditDialog(routine: Routine) {
 
   // The routine can get shorter while one of its later steps is picked.
   live chosen = min(@picked, routine.steps.size - 1)
-  live next = game.playbook.next_after(routine)
+  live next = saving.playbook.next_after(routine)
 
   fn make(change: Edit) {
     is_stored = game.edit_routine(routine, change) catch refusal {
-      @refused = Refused { why: refusal.explain(), playbook: game.playbook }
+      @refused = Refused { why: refusal.explain(), playbook: saving.playbook }
       return
     }
 
@@ -103,7 +104,7 @@ view EditDialog(routine: Routine) {
       <OnceButton on.press={make(:split_before(@chosen))}>"Split before"</OnceButton>
       <OnceButton on.press={make(:join(@next))}>"Join to the next"</OnceButton>
     </div>
-    if @refused is some(refused) and refused.playbook == game.playbook {
+    if @refused is some(refused) and refused.playbook == saving.playbook {
       <p class="refusal" role="alert">{refused.why}</p>
     } else {
       <p class="muted guide">

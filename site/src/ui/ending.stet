@@ -4,6 +4,7 @@ import ../art/toast { Fall }
 import ../game
 import ../rules/day { Report }
 import ../rules/world { World }
+import ../saving
 import ../words/verdict
 import ./autopilot
 import ./editor { EditButton }
@@ -28,7 +29,7 @@ pub view Ending(on.bow) {
 view FirstStop(report: Report) {
   <div class="first-stop">
     <p><b>"{autopilot.stop_headline(report)}: "</b>{game.explain(report)}</p>
-    if game.playbook.find(report.routine.id) is some(routine) {
+    if saving.playbook.find(report.routine.id) is some(routine) {
       <EditButton class="small" routine={routine}/>
     }
   </div>

@@ -6,11 +6,12 @@ import ../rules/clock
 import ../rules/deeds { Deed, Step }
 import ../rules/places { Place }
 import ../rules/residents
+import ../saving
 import ./autopilot { Autopilot }
 import ./once_button { OnceButton }
 
 pub view Here() {
-  live ideas = game.knowledge.ideas(game.now)
+  live ideas = saving.knowledge.ideas(game.now)
 
   <section class="here" aria-label="Here and now" tabindex="-1">
     <header>

@@ -5,6 +5,7 @@ import ../game
 import ../rules/clock
 import ../rules/right_away { Refusal }
 import ../rules/routines { Routine }
+import ../saving
 import ./block { Block, Drag }
 import ./editor { EditButton }
 import ./once_button { OnceButton }
@@ -40,7 +41,7 @@ pub view RoutineLane(routine: Routine) {
     <RoutineTools routine={routine}/>
     <Track>
       if @drag is none {
-        if game.playbook.approach(routine) is :walk(minutes) and minutes > 0 {
+        if saving.playbook.approach(routine) is :walk(minutes) and minutes > 0 {
           <Span
             class="approach"
             start={routine.start - minutes}
@@ -113,7 +114,7 @@ fn trouble(routine: Routine) -> Text? {
     return game.explain(report)
   }
 
-  match game.playbook.approach(routine) {
+  match saving.playbook.approach(routine) {
     :overlaps(other) => "Overlaps “{other}”."
     :too_far(minutes) => "Needs {minutes.with_noun("minute", "minutes")} to walk here."
     :walk(_) => none

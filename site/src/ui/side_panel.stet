@@ -1,6 +1,7 @@
 import widgets/tabs
 import ../game
 import ../rules/clues { Clue }
+import ../saving
 import ./autopilot { StopNotice }
 import ./diary { Diary }
 import ./here { Here }
@@ -30,7 +31,7 @@ pub view SidePanel() {
       view label(tab) {
         match tab {
           :morning => "This morning"
-          :notebook => "Notebook · {game.knowledge.clues.size} of {Clue.all.size}"
+          :notebook => "Notebook · {saving.knowledge.clues.size} of {Clue.all.size}"
         }
       }
     </tabs.Tabs>

@@ -6,6 +6,7 @@ import ../game
 import ../rules/clock
 import ../rules/clues
 import ../rules/memory { Sighting }
+import ../saving
 import ./editor
 import ./once_button { OnceButton }
 import ./routine_lane { RoutineLane }
@@ -18,9 +19,9 @@ pub view Timeline(on.save) {
       <Ruler/>
       <Noticed/>
       <Lived on.save={on.save()}/>
-      for routine in game.playbook.routines { <RoutineLane routine={routine}/> }
+      for routine in saving.playbook.routines { <RoutineLane routine={routine}/> }
     </div>
-    if game.playbook.routines.is_empty() {
+    if saving.playbook.routines.is_empty() {
       <p class="advice">
         "When something goes well, save it as a routine. It’ll appear here, and run itself on every Tuesday after."
       </p>
@@ -54,7 +55,7 @@ view Noticed() {
     <p>"Noticed"</p>
     <Track>
       for minute in clock.waking..clock.landing {
-        sightings = game.knowledge.sightings.filter(sighting => sighting.minute == minute)
+        sightings = saving.knowledge.sightings.filter(sighting => sighting.minute == minute)
         if sightings.is_empty() { continue }
         <Span class="pins" start={minute}>
           for sighting in sightings { <Pin sighting={sighting}/> }
@@ -65,7 +66,7 @@ view Noticed() {
 }
 
 view Pin(sighting: Sighting) {
-  live is_understood = game.knowledge.understands(sighting.scene)
+  live is_understood = saving.knowledge.understands(sighting.scene)
   live is_ahead = sighting.minute > game.now.minute
   live label =
     "“{sighting.scene.noise}” at {clock.time(sighting.minute)}, {sighting.place.located()}."
