@@ -47,7 +47,7 @@ pub fn stop_of(routine: Routine) -> Report? {
   if report.is_stop() { report } else { none }
 }
 
-pub fn is_under_way(routine: Routine) -> Bool { @today.day.running?.id == routine.id }
+pub fn is_under_way(id: Int) -> Bool { @today.day.running?.id == id }
 
 pub fn steps_done(routine: Routine) -> Int { @today.day.steps_done(routine) }
 
@@ -124,21 +124,20 @@ pub fn skip_to_end() {
   for index in noted..@lived.turns.size { _ = take_notes(index) }
 }
 
-// Returns whether the browser has stored it. This tab has the routine either way.
-pub fn save_routine(name: Str, first: Int, last: Int) -> Bool {
+pub fn save_routine(name: Str, first: Int, last: Int) {
   so_far = @lived
   saving.change(it => it.playbook.save(name, so_far, first, last))
-  not saving.has_failed
+  saving.tell_if_failed("“{name}”")
 }
 
 // A routine can't be moved while it's halfway through its steps.
 pub fn move_routine(id: Int, start: Int) {
-  if @today.day.running?.id != id { saving.change(it => it.playbook.move(id, start)) }
+  if not is_under_way(id) { saving.change(it => it.playbook.move(id, start)) }
 }
 
 // This counts from the saved start, which another tab may have changed.
 pub fn nudge_routine(id: Int, minutes: Int) {
-  if @today.day.running?.id == id { return }
+  if is_under_way(id) { return }
   saving.change(it => {
     if it.playbook.find(id) is some(routine) { it.playbook.move(id, routine.start + minutes) }
   })
@@ -148,36 +147,30 @@ pub fn place_routine(id: Int, is_placed: Bool) {
   saving.change(it => it.playbook.set_placed(id, is_placed))
 }
 
-// Fails with a refusal, or returns whether the browser has stored the new start and tick. This tab
-// has them either way.
-pub fn do_now(id: Int) -> Bool {
+pub fn do_now(id: Int) {
   so_far = @today.day
   routine = saving.change(it => right_away.schedule(edit it.playbook, id, so_far))
-  is_stored = not saving.has_failed
+  saving.tell_if_failed("The change")
   @today.day.call_back(routine)
   @today.errand = Errand {}
 
   // If it has just stopped at this very step, nothing has changed that could let it go on.
   if stop_of(routine) is none { carry_on() } else { pause() }
-  is_stored
 }
 
 pub fn forget_routine(id: Int) -> Routine? { saving.change(it => it.playbook.forget(id)) }
 
 pub fn restore_routine(routine: Routine) { saving.change(it => it.playbook.restore(routine)) }
 
-// Fails with a refusal, or returns whether the browser has stored the edit. This tab has it either
-// way.
-pub fn edit_routine(seen: Routine, change: Edit) -> Bool {
+pub fn edit_routine(seen: Routine, change: Edit) {
   running = @today.day.running
   undo.offer(saving.change(it => revisions.revise(edit it.playbook, seen, change, running)))
-  not saving.has_failed
+  saving.tell_if_failed("The edit")
 }
 
-// This fails or returns as `edit_routine` does.
-pub fn undo_edit(revision: Revision) -> Bool {
+pub fn undo_edit(revision: Revision) {
   saving.change(it => revision.undo(edit it.playbook))
-  not saving.has_failed
+  saving.tell_if_failed("The undo")
 }
 
 fn begin(errand: Errand) {

@@ -44,6 +44,14 @@ pub fn change<R: Owned, E>(make_change: pure fn(edit Memory) -> R fails E) -> R 
   answer
 }
 
+// Follows a change that the player would miss, such as "The edit". Stet has a notice of its own for
+// a failed save, but that doesn't come back once it has been dismissed.
+pub fn tell_if_failed(what: Str) {
+  if @has_failed {
+    toasts.show("{what} couldn’t be saved, so a reload may lose it.", kind: :error)
+  }
+}
+
 fn catch_up() {
   @slot.read_again()
   stored = Storage.get(:local, save_key)

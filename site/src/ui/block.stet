@@ -22,7 +22,7 @@ pub view Block(routine: Routine, edit drag: Drag?) {
 
   fn grab(event: PointerEvent) {
     game.pause()
-    if event.button == 0 and not game.is_under_way(routine) {
+    if event.button == 0 and not game.is_under_way(routine.id) {
       @drag = Drag { from_x: event.client_x, start: routine.start }
     }
   }

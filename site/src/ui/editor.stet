@@ -17,7 +17,7 @@ live edited = if @edited_id is some(id) { saving.playbook.find(id) } else { none
 pub live is_open = @edited is not none
 
 fn open(routine: Routine) {
-  if game.is_under_way(routine) {
+  if game.is_under_way(routine.id) {
     return toasts.show(Refusal.under_way(routine.name).explain())
   }
 
@@ -29,7 +29,7 @@ fn close() { @edited_id = none }
 
 // It can still be pressed while the routine is under way, so that it can say why not.
 pub view EditButton(routine: Routine, ...button) {
-  <button class="edit" class.locked={game.is_under_way(routine)} on.click={open(routine)} ...>
+  <button class="edit" class.locked={game.is_under_way(routine.id)} on.click={open(routine)} ...>
     "Edit"
   </button>
 }
@@ -67,13 +67,9 @@ view EditDialog(routine: Routine) {
   live next = saving.playbook.next_after(routine)
 
   fn make(change: Edit) {
-    is_stored = game.edit_routine(routine, change) catch refusal {
+    game.edit_routine(routine, change) catch refusal {
       @refused = Refused { why: refusal.explain(), playbook: saving.playbook }
       return
-    }
-
-    if not is_stored {
-      toasts.show("The edit couldn’t be saved, so a reload may lose it.", kind: :error)
     }
 
     // The same step stays chosen, if it's still there.

@@ -25,13 +25,7 @@ action forget(id: Int) {
 pub fn end_undo_offers() { forget.stop() }
 
 fn do_now(routine: Routine) {
-  is_stored = game.do_now(routine.id) catch refusal {
-    return toasts.show(refusal.explain(), kind: :warning)
-  }
-
-  if not is_stored {
-    toasts.show("The change couldn’t be saved, so a reload may lose it.", kind: :error)
-  }
+  game.do_now(routine.id) catch refusal { toasts.show(refusal.explain(), kind: :warning) }
 }
 
 pub view RoutineLane(routine: Routine) {
@@ -61,7 +55,7 @@ pub view RoutineLane(routine: Routine) {
 }
 
 view RoutineTools(routine: Routine) {
-  live is_locked = game.is_under_way(routine)
+  live is_locked = game.is_under_way(routine.id)
 
   <div>
     <input

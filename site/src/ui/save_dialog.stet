@@ -7,6 +7,7 @@ import ../game
 import ../rules/clock
 import ../rules/routines
 import ../rules/suggestion
+import ../saving
 
 fn suggested_range() -> Range {
   (low, high) = suggestion.stretch(game.lived, game.plan)
@@ -20,15 +21,12 @@ pub view SaveDialog(on.close) {
   live usual_name = suggestion.name(@steps)
 
   fn save() {
-    chosen_name = suggestion.chosen_name(@name, @steps)
-    if game.save_routine(chosen_name, @range.low, @range.high) {
+    game.save_routine(suggestion.chosen_name(@name, @steps), @range.low, @range.high)
+    if not saving.has_failed {
       toasts.show(
         "Saved for {clock.time(@range.low)} on later Tuesdays. Drag it to change the time.",
         kind: :success,
       )
-    } else {
-      // Stet's own notice of a failed save may have been dismissed already.
-      toasts.show("“{chosen_name}” couldn’t be saved, so a reload may lose it.", kind: :error)
     }
 
     on.close()

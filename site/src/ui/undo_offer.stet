@@ -7,14 +7,7 @@ import ../undo
 // The box stays when the offer ends, to keep the focus and to announce the next.
 pub view UndoOffer(on.undo) {
   fn take_back(revision: Revision) {
-    is_stored = game.undo_edit(revision) catch refusal {
-      return toasts.show(refusal.explain(), kind: :warning)
-    }
-
-    if not is_stored {
-      toasts.show("The undo couldn’t be saved, so a reload may lose it.", kind: :error)
-    }
-
+    game.undo_edit(revision) catch refusal { return toasts.show(refusal.explain(), kind: :warning) }
     on.undo()
   }
 
