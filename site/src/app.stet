@@ -6,6 +6,7 @@ import widgets/tooltips
 import ./art/stage { Stage }
 import ./art/toast { Slice }
 import ./game
+import ./planning
 import ./rules/deeds { Step }
 import ./saving
 import ./ui/controls { Controls, Shortcut }
@@ -21,9 +22,18 @@ import ./ui/timeline { Timeline }
 // What outlasts a Tuesday changes only when you learn, edit a routine, or agree to start afresh.
 // Catching up stores only a game that this tab or another already had.
 claim never uses Storage.set except [
-  game.take_notes, game.save_routine, game.move_routine, game.nudge_routine, game.place_routine,
-  game.forget_routine, game.restore_routine, game.edit_routine, game.undo_edit, game.do_now,
-  game.forget_everything, saving.catch_up,
+  game.take_notes,
+  game.forget_everything,
+  planning.save_routine,
+  planning.move_routine,
+  planning.nudge_routine,
+  planning.place_routine,
+  planning.forget_routine,
+  planning.restore_routine,
+  planning.edit_routine,
+  planning.undo_edit,
+  planning.do_now,
+  saving.catch_up,
 ]
 
 claim before game.forget_everything() { dialog.confirm returned true }

@@ -1,12 +1,9 @@
-// Today's morning and its clock, and all that the player can do. What outlasts 8:40 is kept by
-// saving.stet.
+// Today's morning, the player's errand and the clock. What outlasts 8:40 is kept by saving.stet.
 import ./rules/clock
 import ./rules/clues { Clue }
 import ./rules/day { Day, Report }
 import ./rules/deeds { Deed, Step }
 import ./rules/places { Place }
-import ./rules/revisions { Edit, Revision }
-import ./rules/right_away
 import ./rules/routines { Routine }
 import ./rules/world { World }
 import ./saving
@@ -35,6 +32,8 @@ pub live first_stop = @today.day.first_stop()
 pub live is_running = @today.is_running
 pub live tuesday_number = saving.knowledge.tuesday_number(@now)
 pub live can_walk = Place.all.any(place => place != @now.you and can_choose(place))
+
+pub fn day_so_far() -> Day { @today.day }
 
 pub fn clues_found_at(minute: Int) -> List<Clue> {
   @today.discoveries.filter(it => it.minute == minute).map(it => it.clue)
@@ -124,53 +123,13 @@ pub fn skip_to_end() {
   for index in noted..@lived.turns.size { _ = take_notes(index) }
 }
 
-pub fn save_routine(name: Str, first: Int, last: Int) {
-  so_far = @lived
-  saving.change(it => it.playbook.save(name, so_far, first, last))
-  saving.tell_if_failed("“{name}”")
-}
-
-// A routine can't be moved while it's halfway through its steps.
-pub fn move_routine(id: Int, start: Int) {
-  if not is_under_way(id) { saving.change(it => it.playbook.move(id, start)) }
-}
-
-// This counts from the saved start, which another tab may have changed.
-pub fn nudge_routine(id: Int, minutes: Int) {
-  if is_under_way(id) { return }
-  saving.change(it => {
-    if it.playbook.find(id) is some(routine) { it.playbook.move(id, routine.start + minutes) }
-  })
-}
-
-pub fn place_routine(id: Int, is_placed: Bool) {
-  saving.change(it => it.playbook.set_placed(id, is_placed))
-}
-
-pub fn do_now(id: Int) {
-  so_far = @today.day
-  routine = saving.change(it => right_away.schedule(edit it.playbook, id, so_far))
-  saving.tell_if_failed("The change")
+// Replaces whatever was unfinished with a routine that has just been moved to start at once.
+pub fn set_off_for(routine: Routine) {
   @today.day.call_back(routine)
   @today.errand = Errand {}
 
   // If it has just stopped at this very step, nothing has changed that could let it go on.
   if stop_of(routine) is none { carry_on() } else { pause() }
-}
-
-pub fn forget_routine(id: Int) -> Routine? { saving.change(it => it.playbook.forget(id)) }
-
-pub fn restore_routine(routine: Routine) { saving.change(it => it.playbook.restore(routine)) }
-
-pub fn edit_routine(seen: Routine, change: Edit) {
-  running = @today.day.running
-  undo.offer(saving.change(it => revisions.revise(edit it.playbook, seen, change, running)))
-  saving.tell_if_failed("The edit")
-}
-
-pub fn undo_edit(revision: Revision) {
-  saving.change(it => revision.undo(edit it.playbook))
-  saving.tell_if_failed("The undo")
 }
 
 fn begin(errand: Errand) {

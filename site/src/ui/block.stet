@@ -1,6 +1,7 @@
 // A routine's steps on the timeline, which are moved by dragging or by the arrow keys.
 import ../art/symbols { StepCell }
 import ../game
+import ../planning
 import ../rules/clock
 import ../rules/routines { Routine }
 import ./track { Span }
@@ -36,7 +37,7 @@ pub view Block(routine: Routine, edit drag: Drag?) {
 
   fn let_go() {
     if @drag is some(held) and held.start != routine.start {
-      game.move_routine(routine.id, held.start)
+      planning.move_routine(routine.id, held.start)
     }
 
     @drag = none
@@ -59,8 +60,8 @@ pub view Block(routine: Routine, edit drag: Drag?) {
     on.pointerup={let_go()}
     on.pointercancel={@drag = none}
     on.keydown.escape={@drag = none}
-    on.keydown.left.prevent={game.nudge_routine(routine.id, -1)}
-    on.keydown.right.prevent={game.nudge_routine(routine.id, 1)}
+    on.keydown.left.prevent={planning.nudge_routine(routine.id, -1)}
+    on.keydown.right.prevent={planning.nudge_routine(routine.id, 1)}
   >
     for i, step in routine.steps key i {
       <StepCell

@@ -3,6 +3,7 @@ import widgets/dialog
 import widgets/toasts
 import ../art/symbols { DeedIcon }
 import ../game
+import ../planning
 import ../rules/edits { Refusal }
 import ../rules/revisions { Edit }
 import ../rules/routines { Playbook, Routine }
@@ -67,7 +68,7 @@ view EditDialog(routine: Routine) {
   live next = saving.playbook.next_after(routine)
 
   fn make(change: Edit) {
-    game.edit_routine(routine, change) catch refusal {
+    planning.edit_routine(routine, change) catch refusal {
       @refused = Refused { why: refusal.explain(), playbook: saving.playbook }
       return
     }

@@ -2,6 +2,7 @@
 import icons { Icon }
 import widgets/toasts
 import ../game
+import ../planning
 import ../rules/clock
 import ../rules/right_away { Refusal }
 import ../rules/routines { Routine }
@@ -14,10 +15,11 @@ import ./track { Span, Track }
 action forget(id: Int) {
   overlap if running
 
-  routine = game.forget_routine(id) else return toasts.show(Refusal.gone.explain(), kind: :warning)
+  routine =
+    planning.forget_routine(id) else return toasts.show(Refusal.gone.explain(), kind: :warning)
 
   if await toasts.show_with_button("Forgot “{routine.name}”.", "Undo") {
-    game.restore_routine(routine)
+    planning.restore_routine(routine)
   }
 }
 
@@ -25,7 +27,7 @@ action forget(id: Int) {
 pub fn end_undo_offers() { forget.stop() }
 
 fn do_now(routine: Routine) {
-  game.do_now(routine.id) catch refusal { toasts.show(refusal.explain(), kind: :warning) }
+  planning.do_now(routine.id) catch refusal { toasts.show(refusal.explain(), kind: :warning) }
 }
 
 pub view RoutineLane(routine: Routine) {
@@ -64,7 +66,7 @@ view RoutineTools(routine: Routine) {
       data-tip="Run this routine"
       disabled={@is_locked}
       checked={routine.is_placed}
-      on.change={game.place_routine(routine.id, checked)}
+      on.change={planning.place_routine(routine.id, checked)}
     />
     <span class="name" data-tip={routine.name}>{routine.name}</span>
     <time>{clock.time(routine.start)}</time>
@@ -80,13 +82,13 @@ view RoutineTools(routine: Routine) {
       label="Start {routine.name} earlier"
       symbol={icons.chevron_left}
       disabled={@is_locked}
-      on.click={game.nudge_routine(routine.id, -1)}
+      on.click={planning.nudge_routine(routine.id, -1)}
     />
     <Tool
       label="Start {routine.name} later"
       symbol={icons.chevron_right}
       disabled={@is_locked}
-      on.click={game.nudge_routine(routine.id, 1)}
+      on.click={planning.nudge_routine(routine.id, 1)}
     />
     <EditButton class="ghost" aria-label="Edit {routine.name}" routine={routine}/>
     <Tool

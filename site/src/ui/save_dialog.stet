@@ -4,6 +4,7 @@ import widgets/range_slider { Range }
 import widgets/toasts
 import ../art/symbols { DeedIcon, StepCell }
 import ../game
+import ../planning
 import ../rules/clock
 import ../rules/routines
 import ../rules/suggestion
@@ -21,7 +22,7 @@ pub view SaveDialog(on.close) {
   live usual_name = suggestion.name(@steps)
 
   fn save() {
-    game.save_routine(suggestion.chosen_name(@name, @steps), @range.low, @range.high)
+    planning.save_routine(suggestion.chosen_name(@name, @steps), @range.low, @range.high)
     if not saving.has_failed {
       toasts.show(
         "Saved for {clock.time(@range.low)} on later Tuesdays. Drag it to change the time.",

@@ -1,13 +1,16 @@
 // The latest edit, and a button to take it back.
 import widgets/toasts
-import ../game
+import ../planning
 import ../rules/revisions { Revision }
 import ../undo
 
 // The box stays when the offer ends, to keep the focus and to announce the next.
 pub view UndoOffer(on.undo) {
   fn take_back(revision: Revision) {
-    game.undo_edit(revision) catch refusal { return toasts.show(refusal.explain(), kind: :warning) }
+    planning.undo_edit(revision) catch refusal {
+      return toasts.show(refusal.explain(), kind: :warning)
+    }
+
     on.undo()
   }
 
