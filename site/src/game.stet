@@ -41,10 +41,7 @@ pub fn clues_found_at(minute: Int) -> List<Clue> {
 
 pub fn report_on(routine: Routine) -> Report? { @today.day.report_on(routine) }
 
-pub fn stop_of(routine: Routine) -> Report? {
-  report = try report_on(routine)
-  if report.is_stop() { report } else { none }
-}
+pub fn stop_of(routine: Routine) -> Report? { @today.day.stop_of(routine) }
 
 pub fn is_under_way(id: Int) -> Bool { @today.day.running?.id == id }
 

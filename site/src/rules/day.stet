@@ -60,6 +60,16 @@ pub fn Day.report_on(self, routine: Routine) -> Report? {
   @reports.first_where(report => is_same_run(report.routine, routine))
 }
 
+pub fn Day.stop_of(self, routine: Routine) -> Report? {
+  claim every report: Report {
+    (result == report)
+      == (@report_on(routine) == report and report.outcome is :unmet(_) | :busy_with(_))
+  }
+
+  report = try @report_on(routine)
+  if report.is_stop() { report } else { none }
+}
+
 fn is_same_run(a: Routine, b: Routine) -> Bool {
   a.id == b.id and a.start == b.start and a.steps == b.steps
 }
@@ -137,8 +147,15 @@ pub fn Cue.routine(self) -> Routine {
   }
 }
 
-fn Day.is_due(self, routine: Routine) -> Bool {
-  routine.start == @morning.now().minute and @report_on(routine) is none
+// The first of the routines that are still to begin, at this minute or a later one.
+pub fn Day.next_to_begin(self, plan: [Routine]) -> Routine? {
+  claim every routine: Routine {
+    if routines.is_in_order(plan) { (result == routine) == @is_next(plan, routine) }
+  }
+
+  plan.first_where(
+    routine => routine.start >= @morning.now().minute and @report_on(routine) is none
+  )
 }
 
 pub fn Day.cue(self, plan: [Routine]) -> Cue? {
@@ -148,7 +165,7 @@ pub fn Day.cue(self, plan: [Routine]) -> Cue? {
   // One that has begun goes on. Otherwise only the plan's next routine can have the cue, and it
   // does from the last minute at which you could set off.
   claim if @running is some(routine) { result == :perform(routine) }
-  claim if @running is none and result is some(cue) { @is_waiting(plan, cue.routine()) }
+  claim if @running is none and result is some(cue) { @is_to_come(plan, cue.routine()) }
   claim every routine in plan {
     if @running is none and routines.is_in_order(plan) and @is_next(plan, routine) {
       spare = routine.start - @morning.now().minute
@@ -162,38 +179,22 @@ pub fn Day.cue(self, plan: [Routine]) -> Cue? {
     }
   }
 
-  if @running is some(routine) { return :perform(routine) }
-  if plan.first_where(routine => @is_due(routine)) is some(routine) { return :perform(routine) }
-
-  (now, next) = (@morning.now(), try @upcoming(plan))
-  if now.minute + next.minutes_from(now.you) >= next.start { :set_off(next) } else { none }
-}
-
-fn Day.upcoming(self, plan: [Routine]) -> Routine? {
-  plan.first_where(routine => routine.start > @morning.now().minute and @report_on(routine) is none)
-}
-
-// The first of the routines that are still to begin, even if it isn't yet time to set off.
-pub fn Day.next_up(self, plan: [Routine]) -> Routine? {
-  claim every routine: Routine {
-    if routines.is_in_order(plan) { (result == routine) == @is_next(plan, routine) }
-  }
-
-  // If it leaves just time for the walk, you set off for it or begin it this minute.
-  claim if result is some(next) and routines.is_in_order(plan) and @running is none {
+  // If the next routine leaves just time for the walk, you set off for it or begin it this minute.
+  claim if @next_to_begin(plan) is some(next) and routines.is_in_order(plan) and @running is none {
     if next.start == @morning.now().minute + next.minutes_from(@morning.now().you) {
-      @cue(plan) is some(cue) and cue.routine() == next
+      result is some(cue) and cue.routine() == next
     }
   }
 
-  plan.first_where(
-    routine => routine.start >= @morning.now().minute and @report_on(routine) is none
-  )
+  if @running is some(routine) { return :perform(routine) }
+  (now, next) = (@morning.now(), try @next_to_begin(plan))
+  if next.start == now.minute { return :perform(next) }
+  if now.minute + next.minutes_from(now.you) >= next.start { :set_off(next) } else { none }
 }
 
 // The routine that you'd be late for, if this minute ended at that place.
 pub fn Day.missed_from(self, plan: [Routine], place: Place) -> Routine? {
-  next = try @upcoming(plan)
+  next = try @next_to_begin(plan)
   if @morning.now().minute + 1 + next.minutes_from(place) > next.start { next } else { none }
 }
 
@@ -275,9 +276,13 @@ pub fn Day.advance(edit self, plan: [Routine], wish: Step) {
   }
 }
 
+fn Day.begins_now(self, routine: Routine) -> Bool {
+  routine.start == @morning.now().minute and @report_on(routine) is none
+}
+
 fn Day.perform(edit self, routine: Routine, plan: [Routine]) {
   proved require routines.is_in_order(plan)
-  proved require @running == routine or (@running is none and @is_due(routine))
+  proved require @running == routine or (@running is none and @begins_now(routine))
 
   now = @morning.now()
   done = now.minute - routine.start
@@ -288,7 +293,7 @@ fn Day.perform(edit self, routine: Routine, plan: [Routine]) {
 
   // The routine that began first keeps your hands. Its rivals are told only as the minute is spent,
   // since until then it could be called off.
-  rivals = plan.filter(other => @is_due(other) and not is_same_run(other, routine))
+  rivals = plan.filter(other => @begins_now(other) and not is_same_run(other, routine))
   @running = none
   _ = @morning.attempt(step)
   @reports += rivals.map(rival => Report { routine: rival, done: 0, outcome: :busy_with(routine) })

@@ -31,13 +31,14 @@ spec fn has_minute(lived: Morning, routine: Routine, minute: Int) -> Bool {
   routine.start <= minute and was_followed(lived, routine, minute - routine.start + 1)
 }
 
-spec fn Day.is_waiting(self, plan: [Routine], routine: Routine) -> Bool {
+// It's still to begin today.
+spec fn Day.is_to_come(self, plan: [Routine], routine: Routine) -> Bool {
   plan.has(routine) and routine.start >= @morning.now().minute and @report_on(routine) is none
 }
 
 spec fn Day.is_next(self, plan: [Routine], routine: Routine) -> Bool {
-  @is_waiting(plan, routine) and every other in plan {
-    not (@is_waiting(plan, other) and routines.goes_before(other, routine))
+  @is_to_come(plan, routine) and every other in plan {
+    not (@is_to_come(plan, other) and routines.goes_before(other, routine))
   }
 }
 

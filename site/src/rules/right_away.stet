@@ -49,7 +49,7 @@ pub fn schedule(edit book: Playbook, id: Int, today: Day) -> Routine {
   claim if succeeds { not today.waits_for_next_tuesday(result) }
 
   // Unless it has just stopped there, it's the very next routine to begin.
-  claim if succeeds and not has_stopped(today, result) {
+  claim if succeeds and today.stop_of(result) is none {
     every other in book.routines {
       other == result or not is_to_come(today, other) or routines.goes_before(result, other)
     }
@@ -62,7 +62,7 @@ pub fn schedule(edit book: Playbook, id: Int, today: Day) -> Routine {
   if start + routine.steps.size > clock.landing { fail Refusal.past_landing(routine.name) }
 
   moved = Routine { ..routine, start, is_placed: true }
-  if not has_stopped(today, moved) and routine_ahead_of(moved, book, today) is some(other) {
+  if today.stop_of(moved) is none and routine_ahead_of(moved, book, today) is some(other) {
     fail Refusal.behind(other)
   }
 
@@ -70,10 +70,6 @@ pub fn schedule(edit book: Playbook, id: Int, today: Day) -> Routine {
   book.move(id, start)
   book.set_placed(id, true)
   moved
-}
-
-fn has_stopped(today: Day, routine: Routine) -> Bool {
-  today.report_on(routine) is some(report) and report.is_stop()
 }
 
 fn routine_ahead_of(moved: Routine, book: Playbook, today: Day) -> Routine? {
@@ -85,7 +81,7 @@ fn routine_ahead_of(moved: Routine, book: Playbook, today: Day) -> Routine? {
     }
   }
 
-  next = try today.next_up(book.plan().filter(other => other.id != moved.id))
+  next = try today.next_to_begin(book.plan().filter(other => other.id != moved.id))
   if (next.start, next.id) < (moved.start, moved.id) { next } else { none }
 }
 
@@ -95,11 +91,14 @@ spec fn is_to_come(today: Day, routine: Routine) -> Bool {
     and today.report_on(routine) is none
 }
 
+// That one other routine would begin before the moved one.
 spec fn is_ahead(today: Day, other: Routine, moved: Routine) -> Bool {
   other.id != moved.id and is_to_come(today, other) and routines.goes_before(other, moved)
 }
 
-// Another routine would come first, if this one had that start.
+// The whole rule for `behind`: with that start, some routine would be ahead of this one, which
+// hasn't just stopped there. It's spelt out, so that a slip in `is_ahead` or `stop_of` can't get
+// in.
 spec fn is_held_up(book: Playbook, today: Day, was: Routine, start: Int) -> Bool {
   has_stopped_there = any report in today.reports {
     report.routine.id == was.id
