@@ -27,7 +27,7 @@ claim never uses Storage.set except [
   planning.save_routine,
   planning.move_routine,
   planning.nudge_routine,
-  planning.place_routine,
+  planning.set_ticked,
   planning.forget_routine,
   planning.restore_routine,
   planning.edit_routine,

@@ -82,7 +82,7 @@ pub fn forget_everything() {
 
 pub fn act(deed: Deed) {
   @today.errand = Errand {}
-  tick(Step { deed, place: @now.you })
+  spend_minute(Step { deed, place: @now.you })
 }
 
 pub fn go(place: Place) {
@@ -99,7 +99,7 @@ pub fn pause() {
   @today.is_running = false
 }
 
-pub fn carry_on() { tick(errand_step()) }
+pub fn carry_on() { spend_minute(errand_step()) }
 
 pub fn let_it_run() {
   if can_resume_errand() { carry_on() } else { wait_until(clock.landing) }
@@ -147,7 +147,7 @@ fn is_errand_done() -> Bool {
 }
 
 // A "?" or a wait is over at its minute, wherever you are. A plain walk is over on arrival, or for
-// as long as it's refused. If a routine has the minute, it's left to `tick` to drop the walk.
+// as long as it's refused. If a routine has the minute, `spend_minute` drops the walk.
 fn can_resume_errand() -> Bool {
   if @today.errand.until > 0 { return @now.minute < @today.errand.until }
   goal = @today.errand.goal else return false
@@ -156,7 +156,7 @@ fn can_resume_errand() -> Bool {
 
 // The clock stops at the minute that you asked for, and whenever there's something new to read or
 // nothing left to do.
-fn tick(wish: Step) {
+fn spend_minute(wish: Step) {
   if @now.is_over() { return }
   (minute, reported) = (@now.minute, @today.day.reports.size)
 

@@ -25,8 +25,8 @@ pub fn nudge_routine(id: Int, minutes: Int) {
   })
 }
 
-pub fn place_routine(id: Int, is_placed: Bool) {
-  saving.change(it => it.playbook.set_placed(id, is_placed))
+pub fn set_ticked(id: Int, is_ticked: Bool) {
+  saving.change(it => it.playbook.set_ticked(id, is_ticked))
 }
 
 pub fn do_now(id: Int) {

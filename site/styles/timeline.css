@@ -81,7 +81,7 @@
 .routine .icon { flex: none; width: 24px; min-width: 0; height: 28px; min-height: 0; padding: 0 }
 .routine .edit { flex: none; height: 28px; min-height: 0; padding: 0 5px }
 .routine .do-now { flex: none; height: 24px; min-height: 0; margin: 0 4px 2px; padding: 0 7px; font-size: 0.8rem }
-.unplaced :is(.name, .block), .edit.locked { opacity: 0.4 }
+.unticked :is(.name, .block), .edit.locked { opacity: 0.4 }
 .routine .name { flex: 1; margin-left: 7px; overflow: hidden; text-overflow: ellipsis; white-space: nowrap }
 .routine time { flex: none; margin: 0 4px; color: var(--soft-ink); font-size: 0.85rem; font-weight: 400 }
 .block { margin: 3px 0; overflow: hidden; border: 1.5px solid var(--ink); border-radius: 7px }

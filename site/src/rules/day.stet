@@ -94,11 +94,11 @@ pub fn Day.waits_for_next_tuesday(self, routine: Routine) -> Bool {
   }
 
   // A ticked routine that's behind the clock is never left with nothing to show.
-  claim if routine.is_placed and routine.start < @morning.now().minute {
+  claim if routine.is_ticked and routine.start < @morning.now().minute {
     result or @steps_done(routine) > 0 or @report_on(routine) is not none
   }
 
-  routine.is_placed
+  routine.is_ticked
     and routine.start < @morning.now().minute
     and @report_on(routine) is none
     and not (@running is some(other) and is_same_run(other, routine))

@@ -53,7 +53,7 @@ test "a routine that works alone is broken by one that changes the residents' sc
   var book = book_of([("Boiler", 12, 12)])
   book.save("Clock", scripts.played(script), 28, 31)
   expect stops(hands_off(book)) == ["Clock at 28: Gus has the ladder, in the lobby."]
-  book.set_placed(1, false)
+  book.set_ticked(1, false)
   expect stops(hands_off(book)).is_empty() and hands_off(book).morning.now().is_clock_wrong
 }
 

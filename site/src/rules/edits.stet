@@ -49,7 +49,7 @@ spec fn is_part_of(part: Routine, whole: Routine) -> Bool {
 }
 
 spec fn has_same_row(a: Routine, b: Routine) -> Bool {
-  a.id == b.id and a.name == b.name and a.is_placed == b.is_placed
+  a.id == b.id and a.name == b.name and a.is_ticked == b.is_ticked
 }
 
 pub fn trimmed_before(routine: Routine, index: Int) -> Routine {
@@ -133,7 +133,7 @@ pub fn split(routine: Routine, index: Int, new_id: Int) -> (Routine, Routine) {
       and second.end() == routine.end()
       and has_same_row(first, routine)
       and second.id == new_id
-      and second.is_placed == routine.is_placed
+      and second.is_ticked == routine.is_ticked
   }
 
   rest = trimmed_before(routine, index)

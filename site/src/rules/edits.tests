@@ -43,10 +43,10 @@ test "a wait is added or removed only between two steps, and within the morning"
 }
 
 test "the second part of a split has the same tick, and the name that saving would suggest" {
-  is_placed = each(true, false)
-  (first, second) = split(Routine { ..shoe(), is_placed }, 3, 5)
-  expect first == Routine { id: 1, name: "Shoe", steps: shoe().steps[..3], start: 14, is_placed }
-  expect (second.id, second.name, second.is_placed) == (5, "Give Juno her shoe", is_placed)
+  is_ticked = each(true, false)
+  (first, second) = split(Routine { ..shoe(), is_ticked }, 3, 5)
+  expect first == Routine { id: 1, name: "Shoe", steps: shoe().steps[..3], start: 14, is_ticked }
+  expect (second.id, second.name, second.is_ticked) == (5, "Give Juno her shoe", is_ticked)
   expect listing(second) == ["17 Walk to Juno’s room", "18 Give Juno her shoe"]
   expect split(shoe(), 0, 5) fails Refusal.nothing_before
 }

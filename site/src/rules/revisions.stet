@@ -54,7 +54,7 @@ pub fn revise(edit book: Playbook, seen: Routine, change: Edit, running: Routine
       [first, second]
     }
     :join(offered) => {
-      if not seen.is_placed { fail Refusal.unticked }
+      if not seen.is_ticked { fail Refusal.unticked }
       if book.next_after(seen) != offered { fail Refusal.changed_elsewhere }
       next = offered else fail Refusal.nothing_to_join
       check_can_edit(next, running)

@@ -26,7 +26,7 @@ fn names(book: Playbook) -> List<Text> { book.routines.map(routine => routine.na
 test "a join goes by running order, skips what's unticked, and keeps the earlier one's row" {
   var book = four_routines()
   book.move(4, 10)
-  book.set_placed(1, false)
+  book.set_ticked(1, false)
   expect join_row(edit book, 0) fails Refusal.unticked
   expect join_row(edit book, 2) fails Refusal.nothing_to_join
   _ = join_row(edit book, 3)
@@ -92,7 +92,7 @@ test "no split or join changes a morning that has no stops" (
     id = book.unused_id()
     book.save("R", lived, 10 + first, min(39, 10 + first + extra))
     if moved_to is some(start) { book.move(id, 10 + start) }
-    if is_unticked or has_stops(left_alone(book)) { book.set_placed(id, false) }
+    if is_unticked or has_stops(left_alone(book)) { book.set_ticked(id, false) }
   }
 
   expect_same_morning(book)

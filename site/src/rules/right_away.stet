@@ -37,7 +37,7 @@ pub fn schedule(edit book: Playbook, id: Int, today: Day) -> Routine {
   claim every i, was in old book.routines {
     if succeeds and was.id == id {
       book.routines[i] == result
-        and result == Routine { ..was, start: result.start, is_placed: true }
+        and result == Routine { ..was, start: result.start, is_ticked: true }
     } else {
       book.routines[i] == was
     }
@@ -61,14 +61,14 @@ pub fn schedule(edit book: Playbook, id: Int, today: Day) -> Routine {
   start = now.minute + routine.minutes_from(now.you)
   if start + routine.steps.size > clock.landing { fail Refusal.past_landing(routine.name) }
 
-  moved = Routine { ..routine, start, is_placed: true }
+  moved = Routine { ..routine, start, is_ticked: true }
   if today.stop_of(moved) is none and routine_ahead_of(moved, book, today) is some(other) {
     fail Refusal.behind(other)
   }
 
   prove not is_held_up(book, today, moved, start)
   book.move(id, start)
-  book.set_placed(id, true)
+  book.set_ticked(id, true)
   moved
 }
 
@@ -86,7 +86,7 @@ fn routine_ahead_of(moved: Routine, book: Playbook, today: Day) -> Routine? {
 }
 
 spec fn is_to_come(today: Day, routine: Routine) -> Bool {
-  routine.is_placed
+  routine.is_ticked
     and routine.start >= today.morning.now().minute
     and today.report_on(routine) is none
 }

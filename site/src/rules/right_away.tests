@@ -10,10 +10,10 @@ fn day_after(script: [Direction]) -> Day {
 
 test "a routine is moved to the end of the walk there and ticked, and no other is touched" {
   var book = four_routines()
-  for id in 1..=3 { book.set_placed(id, false) }
+  for id in 1..=3 { book.set_ticked(id, false) }
 
   var expected = copy book.routines
-  expected[1] = Routine { ..expected[1], start: 15, is_placed: true }
+  expected[1] = Routine { ..expected[1], start: 15, is_ticked: true }
   expect schedule(edit book, 2, day_after([:go(:bakery)])) == expected[1]
   expect book.routines == expected
 }
@@ -38,7 +38,7 @@ test "from any room to any other, no way of walking is sooner, and you do get th
   (from, to) = (each(Place.all), each(Place.all))
   first = Step { deed: each(:wait, :walk), place: to }
   var book = Playbook()
-  book.restore(Routine { id: 1, name: "Go", steps: [first], start: 12, is_placed: false })
+  book.restore(Routine { id: 1, name: "Go", steps: [first], start: 12, is_ticked: false })
   var today = day_after([:go(from), :until(20)])
   routine = schedule(edit book, 1, today)
   expect routine.start == 20 + fewest_walks(from, first)

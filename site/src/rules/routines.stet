@@ -7,8 +7,11 @@ import ./places { Place }
 import ./world { World }
 
 // Each step takes a minute, so step i belongs to the minute `start + i`.
-pub data Routine { key id: Int, name: Text, steps: List<Step>, start: Int, is_placed: Bool = true }
+pub data Routine { key id: Int, name: Text, steps: List<Step>, start: Int, is_ticked: Bool = true }
   where 1 <= steps.size and clock.waking <= start <= clock.landing - steps.size
+
+// Players' saves already have the tick under this name.
+Routine is Json { is_ticked as "is_placed" }
 
 // The minute at which it's over.
 pub fn Routine.end(self) -> Int { @start + @steps.size }
@@ -72,7 +75,7 @@ pub fn Playbook.skip_id(edit self) {
   @next_id += 1
 }
 
-// Saves a stretch of the morning, and places it at the minutes when it worked.
+// Saves a stretch of the morning, ticked, at the minutes when it worked.
 pub fn Playbook.save(edit self, name: Str, lived: Morning, first: Int, last: Int) {
   require clock.waking <= first <= last < lived.now().minute
   claim @routines.size == old @routines.size + 1
@@ -80,7 +83,7 @@ pub fn Playbook.save(edit self, name: Str, lived: Morning, first: Int, last: Int
   claim @routines.last() is some(saved)
     and saved.id == old @next_id
     and saved.name == name
-    and saved.is_placed
+    and saved.is_ticked
     and saved.start == first
     and saved.steps == stretch(lived, first, last)
 
@@ -101,14 +104,14 @@ pub fn Playbook.move(edit self, id: Int, start: Int) {
   }
 }
 
-pub fn Playbook.set_placed(edit self, id: Int, is_placed: Bool) {
+pub fn Playbook.set_ticked(edit self, id: Int, is_ticked: Bool) {
   claim @routines.size == old @routines.size
   claim every i, was in old @routines {
-    @routines[i] == if was.id == id { Routine { ..was, is_placed } } else { was }
+    @routines[i] == if was.id == id { Routine { ..was, is_ticked } } else { was }
   }
 
   for edit routine in @routines {
-    if routine.id == id { routine = Routine { ..routine, is_placed } }
+    if routine.id == id { routine = Routine { ..routine, is_ticked } }
   }
 }
 
@@ -175,27 +178,27 @@ pub spec fn goes_before(a: Routine, b: Routine) -> Bool {
   a.start < b.start or (a.start == b.start and a.id < b.id)
 }
 
-// The routines that are on the timeline, in the order that they'll start.
+// The ticked routines, in the order that they'll start.
 pub fn Playbook.plan(self) -> List<Routine> {
   claim every routine: Routine {
-    result.has(routine) == (@routines.has(routine) and routine.is_placed)
+    result.has(routine) == (@routines.has(routine) and routine.is_ticked)
   }
 
   claim is_in_order(result)
 
-  @routines.filter(routine => routine.is_placed).sorted_by(routine => routine.start)
+  @routines.filter(routine => routine.is_ticked).sorted_by(routine => routine.start)
 }
 
 // The ticked routine that follows a ticked one in running order.
 pub fn Playbook.next_after(self, routine: Routine) -> Routine? {
   claim if result is some(next) {
-    @routines.has(next) and next.is_placed and goes_before(routine, next)
+    @routines.has(next) and next.is_ticked and goes_before(routine, next)
   }
 
   claim every other in @routines {
     if @routines.has(routine)
-        and routine.is_placed
-        and other.is_placed
+        and routine.is_ticked
+        and other.is_ticked
         and goes_before(routine, other) {
       result is some(next) and not goes_before(other, next)
     }

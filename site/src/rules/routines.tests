@@ -22,7 +22,7 @@ test "the timeline shows walks, overlaps and gaps that are too short" {
   expect approaches(book) == [:walk(2), :too_far(1)]
   book.move(1, 16)
   expect approaches(book) == [:overlaps("Rolls"), :walk(2)]
-  book.set_placed(2, false)
+  book.set_ticked(2, false)
   expect approaches(book) == [:walk(2), :walk(0)]
 }
 

@@ -33,7 +33,7 @@ fn do_now(routine: Routine) {
 pub view RoutineLane(routine: Routine) {
   var drag: Drag? = none
 
-  <div class="lane routine" class.unplaced={not routine.is_placed}>
+  <div class="lane routine" class.unticked={not routine.is_ticked}>
     <RoutineTools routine={routine}/>
     <Track>
       if @drag is none {
@@ -65,8 +65,8 @@ view RoutineTools(routine: Routine) {
       aria-label="Run {routine.name}"
       data-tip="Run this routine"
       disabled={@is_locked}
-      checked={routine.is_placed}
-      on.change={planning.place_routine(routine.id, checked)}
+      checked={routine.is_ticked}
+      on.change={planning.set_ticked(routine.id, checked)}
     />
     <span class="name" data-tip={routine.name}>{routine.name}</span>
     <time>{clock.time(routine.start)}</time>
