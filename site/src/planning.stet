@@ -1,7 +1,7 @@
 // What the player can do to their routines. Each of these saves its change.
 import ./game
+import ./rules/do_now
 import ./rules/revisions { Edit, Revision }
-import ./rules/right_away
 import ./rules/routines { Routine }
 import ./saving
 import ./undo
@@ -31,7 +31,7 @@ pub fn set_ticked(id: Int, is_ticked: Bool) {
 
 pub fn do_now(id: Int) {
   so_far = game.day_so_far()
-  routine = saving.change(it => right_away.schedule(edit it.playbook, id, so_far))
+  routine = saving.change(it => do_now.move_and_tick(edit it.playbook, id, so_far))
   saving.tell_if_failed("The change")
   game.set_off_for(routine)
 }

@@ -34,7 +34,7 @@ pub fn Routine.starting_near(take self, wanted: Int) -> Routine {
 }
 
 // The steps that began from the minute `first` to the minute `last`.
-pub fn stretch(lived: Morning, first: Int, last: Int) -> List<Step> {
+pub fn steps_between(lived: Morning, first: Int, last: Int) -> List<Step> {
   require clock.waking <= first <= last < lived.now().minute
   claim result.size == last - first + 1
   claim every i in 0..result.size { result[i] == lived.turns[first - clock.waking + i].step }
@@ -59,6 +59,9 @@ pub fn Playbook.new() -> Playbook { Playbook {} }
 pub fn Playbook.find(self, id: Int) -> Routine? {
   @routines.first_where(routine => routine.id == id)
 }
+
+// What the player is told on asking for a routine that `find` no longer finds.
+pub const gone_notice = "Another tab has just removed that routine."
 
 // A morning keeps its own copy of a routine that has run, which may have been renamed since.
 pub fn Playbook.name_of(self, routine: Routine) -> Text {
@@ -85,9 +88,15 @@ pub fn Playbook.save(edit self, name: Str, lived: Morning, first: Int, last: Int
     and saved.name == name
     and saved.is_ticked
     and saved.start == first
-    and saved.steps == stretch(lived, first, last)
+    and saved.steps == steps_between(lived, first, last)
 
-  @routines.push(Routine { id: @next_id, name, steps: stretch(lived, first, last), start: first })
+  @routines.push(Routine {
+    id: @next_id,
+    name,
+    steps: steps_between(lived, first, last),
+    start: first,
+  })
+
   @next_id += 1
 }
 
@@ -213,9 +222,10 @@ pub fn Playbook.next_after(self, routine: Routine) -> Routine? {
 // out when the morning is run.
 pub type Approach = walk(minutes: Int) | too_far(minutes: Int) | overlaps(other: Text)
 
-pub fn Playbook.approach(self, routine: Routine) -> Approach {
+// An unticked routine has none, since you don't go to it.
+pub fn Playbook.approach(self, routine: Routine) -> Approach? {
   plan = @plan()
-  position = plan.find_where(other => other.id == routine.id) else return :walk(0)
+  position = try plan.find_where(other => other.id == routine.id)
   var place = Place.home, free_at = clock.waking
   if plan[..position].max_by(other => other.end()) is some(previous) {
     if previous.end() > routine.start { return :overlaps(previous.name) }

@@ -3,7 +3,7 @@ import ./scripts { book_of }
 // "Boiler" is the kick at 8:12, and "Rolls" goes from the bakery at 8:14 to the dog at 8:16.
 fn two_routines() -> Playbook { book_of([("Boiler", 12, 12), ("Rolls", 14, 16)]) }
 
-fn approaches(book: Playbook) -> List<Approach> {
+fn approaches(book: Playbook) -> List<Approach?> {
   book.routines.map(routine => book.approach(routine))
 }
 
@@ -23,7 +23,7 @@ test "the timeline shows walks, overlaps and gaps that are too short" {
   book.move(1, 16)
   expect approaches(book) == [:overlaps("Rolls"), :walk(2)]
   book.set_ticked(2, false)
-  expect approaches(book) == [:walk(2), :walk(0)]
+  expect approaches(book) == [:walk(2), none]
 }
 
 test "the way into a routine is from the last step of whichever ends latest before it" {

@@ -10,7 +10,7 @@ fn is_saved(turn: Turn, plan: [Routine]) -> Bool {
 
 // The first and last minutes of the latest work that no routine covers. The walk there is left out,
 // since a routine makes its own way to its first step.
-pub fn stretch(lived: Morning, plan: [Routine]) -> (Int, Int) {
+pub fn minutes_to_keep(lived: Morning, plan: [Routine]) -> (Int, Int) {
   require not lived.turns.is_empty()
 
   latest = lived.turns.last_where(turn => turn.step.deed.is_work() and not is_saved(turn, plan))

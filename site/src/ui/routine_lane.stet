@@ -4,7 +4,6 @@ import widgets/toasts
 import ../game
 import ../planning
 import ../rules/clock
-import ../rules/right_away { Refusal }
 import ../rules/routines { Routine }
 import ../saving
 import ./block { Block, Drag }
@@ -16,7 +15,7 @@ action forget(id: Int) {
   overlap if running
 
   routine =
-    planning.forget_routine(id) else return toasts.show(Refusal.gone.explain(), kind: :warning)
+    planning.forget_routine(id) else return toasts.show(routines.gone_notice, kind: :warning)
 
   if await toasts.show_with_button("Forgot “{routine.name}”.", "Undo") {
     planning.restore_routine(routine)
@@ -37,7 +36,7 @@ pub view RoutineLane(routine: Routine) {
     <RoutineTools routine={routine}/>
     <Track>
       if @drag is none {
-        if saving.playbook.approach(routine) is :walk(minutes) and minutes > 0 {
+        if saving.playbook.approach(routine) is some(:walk(minutes)) and minutes > 0 {
           <Span
             class="approach"
             start={routine.start - minutes}
@@ -110,7 +109,7 @@ fn trouble(routine: Routine) -> Text? {
     return game.explain(report)
   }
 
-  match saving.playbook.approach(routine) {
+  match try saving.playbook.approach(routine) {
     :overlaps(other) => "Overlaps “{other}”."
     :too_far(minutes) => "Needs {minutes.with_noun("minute", "minutes")} to walk here."
     :walk(_) => none

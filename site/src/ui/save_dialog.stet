@@ -11,14 +11,14 @@ import ../rules/suggestion
 import ../saving
 
 fn suggested_range() -> Range {
-  (low, high) = suggestion.stretch(game.lived, game.plan)
+  (low, high) = suggestion.minutes_to_keep(game.lived, game.plan)
   Range { low, high }
 }
 
 pub view SaveDialog(on.close) {
   var range = suggested_range()
   var name = ""
-  live steps = routines.stretch(game.lived, @range.low, @range.high)
+  live steps = routines.steps_between(game.lived, @range.low, @range.high)
   live usual_name = suggestion.name(@steps)
 
   fn save() {

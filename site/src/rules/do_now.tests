@@ -14,7 +14,7 @@ test "a routine is moved to the end of the walk there and ticked, and no other i
 
   var expected = copy book.routines
   expected[1] = Routine { ..expected[1], start: 15, is_ticked: true }
-  expect schedule(edit book, 2, day_after([:go(:bakery)])) == expected[1]
+  expect move_and_tick(edit book, 2, day_after([:go(:bakery)])) == expected[1]
   expect book.routines == expected
 }
 
@@ -40,7 +40,7 @@ test "from any room to any other, no way of walking is sooner, and you do get th
   var book = Playbook()
   book.restore(Routine { id: 1, name: "Go", steps: [first], start: 12, is_ticked: false })
   var today = day_after([:go(from), :until(20)])
-  routine = schedule(edit book, 1, today)
+  routine = move_and_tick(edit book, 1, today)
   expect routine.start == 20 + fewest_walks(from, first)
 
   today.skip_to_end(book.plan())
@@ -49,13 +49,13 @@ test "from any room to any other, no way of walking is sooner, and you do get th
 
 test "a routine may end at 8:40, and no later" {
   var book = four_routines()
-  expect schedule(edit book, 3, day_after([:until(31)])).start == 33
+  expect move_and_tick(edit book, 3, day_after([:until(31)])).start == 33
 
   before = book.routines
-  expect schedule(edit book, 3, day_after([:until(32)])) fails Refusal.past_landing("Ladder")
-  expect schedule(edit book, 2, day_after([:go(:roof), :until(40)])) fails Refusal.past_landing(
-    "Door"
-  )
+  expect move_and_tick(edit book, 3, day_after([:until(32)])) fails Refusal.past_landing("Ladder")
+  expect move_and_tick(edit book, 2, day_after([
+    :go(:roof), :until(40),
+  ])) fails Refusal.past_landing("Door")
   expect book.routines == before
 }
 
@@ -67,33 +67,38 @@ test "it's refused from a routine's first step to its last, and before that if i
   }
 
   if 15 <= minute <= 18 {
-    expect schedule(edit book, id, today) fails Refusal.under_way("Shoe")
+    expect move_and_tick(edit book, id, today) fails Refusal.under_way("Shoe")
     expect book.routines == four_routines().routines
   } else if minute < 15 and id == 4 {
-    expect schedule(edit book, id, today) fails Refusal.behind(Routine { name: "Shoe", .. })
+    expect move_and_tick(edit book, id, today) fails Refusal.behind(Routine { name: "Shoe", .. })
   } else {
-    expect schedule(edit book, id, today) succeeds
+    expect move_and_tick(edit book, id, today) succeeds
   }
 }
 
 test "a routine that has gone is refused" {
   var book = four_routines()
   book.forget(2)
-  expect schedule(edit book, 2, Day()) fails Refusal.gone
+  expect move_and_tick(edit book, 2, Day()) fails Refusal.gone
 }
 
 test "in a tie, the higher row goes ahead and the lower is refused" {
   var book = four_routines()
   book.move(2, 12)
-  expect schedule(edit book, 4, Day()) fails Refusal.behind(Routine { name: "Door", start: 12, .. })
-  expect schedule(edit book, 1, Day()).start == 12
+  expect move_and_tick(edit book, 4, Day()) fails Refusal.behind(Routine {
+    name: "Door",
+    start: 12,
+    ..,
+  })
+
+  expect move_and_tick(edit book, 1, Day()).start == 12
 }
 
 test "a routine that has just stopped at this step isn't refused, though a higher row is due" {
   var book = four_routines(), today = day_after([:go(:roof)])
-  _ = schedule(edit book, 2, today)
+  _ = move_and_tick(edit book, 2, today)
   today.advance(book.plan(), Step { deed: :wait, place: :roof })
   expect today.first_stop()?.routine.name == "Door"
   book.move(1, 11)
-  expect schedule(edit book, 2, today).start == 11
+  expect move_and_tick(edit book, 2, today).start == 11
 }

@@ -1,5 +1,5 @@
-// Moving a routine to the first minute at which you could begin it. Nothing here looks at the
-// residents, so it's never refused because a step would fail.
+// "Do it now" moves a routine to the first minute at which you could begin it. Nothing here looks
+// at the residents, so it's never refused because a step would fail.
 import ./clock
 import ./day { Day }
 import ./deeds { Step }
@@ -12,15 +12,15 @@ pub type Refusal = under_way(name: Text) | gone | past_landing(name: Text) | beh
 pub fn Refusal.explain(self) -> Text {
   match self {
     :under_way(name) => "“{name}” is partway through its steps. Let it finish, or take over."
-    :gone => "Another tab has just removed that routine."
+    :gone => routines.gone_notice
     :past_landing(name) => "There’s no time to finish “{name}” by {clock.time(clock.landing)}."
     :behind(other) =>
       "“{other.name}” starts at {clock.time(other.start)} and is in the way, so untick it first."
   }
 }
 
-// Moves and ticks the routine, and returns it as it then is.
-pub fn schedule(edit book: Playbook, id: Int, today: Day) -> Routine {
+// Returns the routine as it then is.
+pub fn move_and_tick(edit book: Playbook, id: Int, today: Day) -> Routine {
   spec minute = today.morning.now().minute
   spec you = today.morning.now().you
   claim succeeds
@@ -114,8 +114,9 @@ spec fn is_held_up(book: Playbook, today: Day, was: Routine, start: Int) -> Bool
   }
 }
 
-// The walk that `schedule` allows for is the shortest. It's over just when you're where the first
-// step can be taken, each minute of going straight there takes one off, and no walk takes off more.
+// The walk that `move_and_tick` allows for is the shortest. It's over just when you're where the
+// first step can be taken, each minute of going straight there takes one off, and no walk takes off
+// more.
 pub proof fn no_walk_is_quicker(routine: Routine, from: Place, to: Place) {
   claim (routine.minutes_from(from) == 0) == routine.steps[0].needs()[0].holds(World { you: from })
   claim routine.minutes_from(from.toward(routine.steps[0].place))
