@@ -3,6 +3,22 @@ import ./player { choose, idle_until, open_game, time }
 
 with test_tabs
 
+test "README.md's example works just as it's shown" {
+  tab = test_tabs.open_tab("/")
+  for target in ["Wake up", "Make tea"] { tab.click(target) }
+
+  expect time(tab) == "8:11"
+  for target in ["Save a routine", "Save"] { tab.click(target) }
+
+  expect player.rows(tab) == ["Make tea"] and player.starts(tab) == ["8:10"]
+  for target in ["Skip to 8:40", "Wake up again"] { tab.click(target) }
+
+  expect tab.count(css(".carried-things")) == 0 and tab.is_visible("“Make tea” is running")
+  tab.click("Carry on")
+  wait(1m)
+  expect time(tab) == "8:11" and tab.texts(css(".carried-things b")) == ["hot tea"]
+}
+
 test "time passes only when you spend it" {
   tab = open_game()
   wait(1m)
