@@ -11,12 +11,9 @@ with test_tabs
 
 // This has four clues and two routines.
 fn sound_save() -> Text {
-  var kept = Memory { knowledge: Knowledge { clues: Clue.all[..4], tuesdays_lived: 2 } }
-  for minute in [14, 28] {
-    kept.playbook.save("Chore {minute}", scripts.played(scripts.neighbourly), minute, minute)
-  }
-
-  json.encode(kept)
+  knowledge = Knowledge { clues: Clue.all[..4], tuesdays_lived: 2 }
+  playbook = scripts.book_of([("Chore 14", 14, 14), ("Chore 28", 28, 28)])
+  json.encode(Memory { knowledge, playbook })
 }
 
 fn damaged_save() -> Text { sound_save().replace(`"start":28`, `"start":44`) }
